@@ -1,0 +1,55 @@
+// A mask: the highest and lowest gain that a filter may have in each frequency band.
+
+pub type Hertz = F64 where 0.0 <= it <= F64.max_value()
+
+// Much beyond this range, a limit would be lost in the rounding of double precision.
+pub type Decibels = F64 where -200.0 <= it <= 200.0
+
+// A band includes both of its edges. A stopband has no floor.
+pub data Band { name: Text, from: Hertz, to: Hertz, floor: Decibels?, ceiling: Decibels }
+  where from <= to
+
+pub fn Band.covers(self, frequency: F64) -> Bool { @from <= frequency <= @to }
+
+// Whether this band needs as much gain as the other allows, or more, at a frequency that they
+// share.
+fn Band.contradicts(self, other: Band) -> Bool {
+  @from <= other.to and other.from <= @to and @floor is some(floor) and floor >= other.ceiling
+}
+
+pub type Mask { pub readonly rate: Hertz, pub readonly bands: List<Band> }
+  claim @rate > 0.0
+  // At no frequency does one band's floor reach another's ceiling, or its own.
+  claim every a in @bands {
+    every b in @bands { leave_room(a, b) }
+  }
+
+spec fn leave_room(a: Band, b: Band) -> Bool {
+  every frequency: F64 {
+    if a.covers(frequency) and b.covers(frequency) and a.floor is some(floor) { floor < b.ceiling }
+  }
+}
+
+pub type Refusal = above_half_rate(Band) | contradiction(needs: Band, forbids: Band) | no_floor
+
+pub fn Mask.new(rate: Hertz, take bands: List<Band>) -> Mask {
+  require rate > 0.0
+
+  claim if succeeds { result.rate == rate and identical(result.bands, old bands) }
+  claim succeeds
+    == ((every a in old bands {
+      every b in old bands { leave_room(a, b) }
+    })
+      and (every band in old bands { band.to <= rate / 2.0 })
+      and (any band in old bands { band.floor is not none }))
+
+  for band in bands {
+    if band.to > rate / 2.0 { fail Refusal.above_half_rate(band) }
+    if bands.first_where(other => band.contradicts(other)) is some(other) {
+      fail Refusal.contradiction(band, other)
+    }
+  }
+
+  if bands.all(band => band.floor is none) { fail Refusal.no_floor }
+  Mask { rate, bands }
+}
