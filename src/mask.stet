@@ -1,6 +1,7 @@
 // A mask: the highest and lowest gain that a filter may have in each frequency band.
 
 pub type Hertz = F64 where 0.0 <= it <= F64.max_value()
+pub type Rate = Hertz where it > 0.0
 
 // Much beyond this range, a limit would be lost in the rounding of double precision.
 pub type Decibels = F64 where -200.0 <= it <= 200.0
@@ -17,8 +18,7 @@ fn Band.contradicts(self, other: Band) -> Bool {
   @from <= other.to and other.from <= @to and @floor is some(floor) and floor >= other.ceiling
 }
 
-pub type Mask { pub readonly rate: Hertz, pub readonly bands: List<Band> }
-  claim @rate > 0.0
+pub type Mask { pub readonly rate: Rate, pub readonly bands: List<Band> }
   // At no frequency does one band's floor reach another's ceiling, or its own.
   claim every a in @bands {
     every b in @bands { leave_room(a, b) }
@@ -32,9 +32,7 @@ spec fn leave_room(a: Band, b: Band) -> Bool {
 
 pub type Refusal = above_half_rate(Band) | contradiction(needs: Band, forbids: Band) | no_floor
 
-pub fn Mask.new(rate: Hertz, take bands: List<Band>) -> Mask {
-  require rate > 0.0
-
+pub fn Mask.new(rate: Rate, take bands: List<Band>) -> Mask {
   claim if succeeds { result.rate == rate and identical(result.bands, old bands) }
   claim succeeds
     == ((every a in old bands {
