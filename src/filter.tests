@@ -1,0 +1,24 @@
+expect Filter.mirrored([7, 2, -8], 5, 4, 0).taps == [-8, 2, 7, 2, -8]
+expect Filter.mirrored([7, 2, -8], 6, 4, 0).taps == [-8, 2, 7, 7, 2, -8]
+
+expect fits_word(32767, 16) and fits_word(-32768, 16)
+expect not fits_word(32768, 16) and not fits_word(-32769, 16)
+
+expect Filter.mirrored([2, 1], 3, 4, 2).gain(0.0) == 0.0
+expect Filter.mirrored([2, 1], 3, 4, 2).gain(0.25).is_near(-6.0206, 1e-4)
+expect Filter.mirrored([0], 1, 4, 2).gain(0.25) == -F64.infinity()
+
+test "the gain is the size of a tone that has passed through the filter" (
+  half: [i16; 6],
+  step: u8,
+) {
+  filter = Filter.mirrored(half.map(tap => Int(tap)), each(11, 12), 16, 15)
+  frequency = F64(step) / 510.0
+  var real = 0.0, imaginary = 0.0
+  for delay, tap in filter.taps {
+    real += F64(tap) / 32768.0 * (tau * frequency * F64(delay)).cos()
+    imaginary += F64(tap) / 32768.0 * (tau * frequency * F64(delay)).sin()
+  }
+
+  expect (10.0.pow(filter.gain(frequency) / 20.0) - real.hypot(imaginary)).abs() < 1e-12
+}
