@@ -1,0 +1,86 @@
+// Judges the published integers against the mask's own bands. It shares nothing with the design,
+// so a mistake there can cost taps but can't earn a pass.
+import ./filter { Filter }
+import ./mask { Band, Mask, Rate }
+
+const steps_per_tap = 128  // from 0 to half the sample rate
+const min_steps_per_band = 1024
+const tightest_per_band = 3
+
+pub data Reading { frequency: F64, gain: F64, margin: F64 }
+pub data BandVerdict { band: Band, passes: Bool, margin: F64, tightest: List<Reading> }
+
+pub type Verdict { pub readonly filter: Filter, pub readonly bands: List<BandVerdict> }
+
+pub fn Verdict.passes(self) -> Bool { @bands.all(band => band.passes) }
+
+pub fn judge(mask: Mask, filter: Filter) -> Verdict {
+  claim result.filter == filter
+  claim result.passes() == every band in mask.bands { meets(filter, band, mask.rate) }
+
+  Verdict { filter, bands: mask.bands.map(band => judge_band(band, mask.rate, filter)) }
+}
+
+spec fn meets(filter: Filter, band: Band, rate: Rate) -> Bool {
+  every frequency in dense_grid(band, rate, filter.taps.size) {
+    filter.gain(frequency / rate) <= band.ceiling
+      and if band.floor is some(floor) { filter.gain(frequency / rate) >= floor }
+  }
+}
+
+fn judge_band(band: Band, rate: Rate, filter: Filter) -> BandVerdict {
+  claim result.passes == meets(filter, band, rate)
+  claim every frequency in dense_grid(band, rate, filter.taps.size) {
+    not margin_of(band, filter.gain(frequency / rate)) < result.margin
+  }
+
+  readings = dense_grid(band, rate, filter.taps.size).map(frequency => {
+    gain = filter.gain(frequency / rate)
+    Reading { frequency, gain, margin: margin_of(band, gain) }
+  })
+
+  BandVerdict {
+    band,
+    passes: readings.all(reading => allows(band, reading.gain)),
+    margin: readings.map(reading => reading.margin).min() else panic("a grid has its edges"),
+    tightest: tightest_of(readings),
+  }
+}
+
+// Evenly spaced frequencies, from one edge of the band to the other.
+fn dense_grid(band: Band, rate: Rate, length: Size) -> List<F64> {
+  claim result.size > 1024 and result.first() == band.from and result.last() == band.to
+
+  width = band.to - band.from
+  wanted = (2.0 * (width / rate) * F64(steps_per_tap) * F64(length)).ceil()
+  steps = max(wanted.to_int() else panic("a band is narrower than the rate"), min_steps_per_band)
+  var grid = List.filled_by(steps, step => band.from + width * (F64(step) / F64(steps)))
+  grid.push(band.to)
+  grid
+}
+
+fn allows(band: Band, gain: F64) -> Bool {
+  (band.floor else -F64.infinity()) <= gain <= band.ceiling
+}
+
+// The decibels from a gain to the band's nearer limit. It's negative outside the limits.
+fn margin_of(band: Band, gain: F64) -> F64 {
+  claim (result >= 0.0) == allows(band, gain)
+
+  floor = band.floor else return band.ceiling - gain
+  min(band.ceiling - gain, gain - floor)
+}
+
+// The bottoms of the deepest dips in the margin, so that one ripple isn't listed several times.
+fn tightest_of(readings: [Reading]) -> List<Reading> {
+  var dips = List<Reading>()
+  for i, reading in readings {
+    has_fallen = i == 0 or reading.margin < readings[i - 1].margin
+    falls_further = i + 1 < readings.size and readings[i + 1].margin < reading.margin
+    if has_fallen and not falls_further { dips.push(reading) }
+  }
+
+  dips.sort_by(reading => reading.margin)
+  dips.truncate(tightest_per_band)
+  dips
+}

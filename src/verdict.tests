@@ -1,0 +1,42 @@
+import ./samples { passband, stopband }
+
+// Its gain is the square of cos(pi * frequency / rate).
+const smoother = Filter.mirrored([2, 1], 3, 4, 2)
+
+test "each band's margin is measured to its nearer limit" {
+  verdict = judge(Mask(12.0, [passband(0.0, 2.0, -3.0, 1.0), stopband(4.0, 6.0, -10.0)]), smoother)
+  expect verdict.passes()
+  expect verdict.bands.map(band => band.margin.to_fixed(3)) == ["0.501", "2.041"]
+  expect verdict.bands[0].tightest.map(reading => reading.frequency) == [2.0, 0.0]
+  expect verdict.bands[1].tightest.map(reading => reading.frequency) == [4.0]
+}
+
+test "a gain on a limit passes, and one a hair past it fails the whole mask" {
+  expect judge(Mask(12.0, [passband(0.0, 2.0, -3.0, 0.0)]), smoother).passes()
+
+  tighter = Mask(12.0, [passband(0.0, 2.0, -3.0, -1e-12), stopband(4.0, 6.0, -10.0)])
+  expect not judge(tighter, smoother).passes()
+  expect judge(tighter, smoother).bands.map(band => band.passes) == [false, true]
+}
+
+test "a peak between a band's edges is found" {
+  comb = Filter.mirrored([0, 0, 1], 5, 4, 1)
+  result = judge_band(stopband(1.0, 3.0, -0.001), 8.0, comb)
+  expect not result.passes
+  expect result.tightest[0].frequency == 2.0
+}
+
+test "silence meets a stopband, and misses a passband" {
+  silence = Filter.mirrored([0], 1, 4, 0)
+  expect judge_band(stopband(1.0, 1.0, -200.0), 8.0, silence).margin == F64.infinity()
+  expect judge_band(passband(1.0, 1.0, -200.0, 0.0), 8.0, silence).margin == -F64.infinity()
+}
+
+test "the tightest frequencies begin with the band's margin, and are in order" (half: [i8; 8]) {
+  filter = Filter.mirrored(half.map(tap => Int(tap)), 15, 8, 7)
+  result = judge_band(passband(0.0, 3.0, -20.0, 6.0), 8.0, filter)
+  expect result.tightest[0].margin == result.margin
+  expect result.tightest.map(reading => reading.margin).is_sorted()
+}
+
+expect dense_grid(stopband(0.0, 4.0, 0.0), 8.0, 100).size == 12801
