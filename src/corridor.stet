@@ -1,0 +1,126 @@
+// The mask as the design sees it: a range of amplitudes at each frequency of a grid.
+//
+// An amplitude is a gain with a sign, as a ratio. Ripple is measured in units of the room that the
+// mask leaves, so that in any band 0 is on target and 1 is on a limit.
+import math { tau }
+import ./linear { add_scaled }
+import ./mask { Mask }
+
+const steps_per_tap = 16  // from 0 to half the sample rate
+const min_steps_between_edges = 16
+
+// Where no band applies, a free design could swing high enough to use up the word size and spoil
+// the arithmetic. So it's held to this multiple of the mask's highest ceiling.
+const gap_headroom = 2.0
+
+pub data Span { low: F64, high: F64 }
+
+fn Span.middle(self) -> F64 { (@low + @high) / 2.0 }
+
+// The frequency is in cycles per sample.
+pub data Point { frequency: F64, limits: Span, target: Span }
+
+pub fn Point.room_above(self) -> F64 { @limits.high - @target.high }
+pub fn Point.room_below(self) -> F64 { @target.low - @limits.low }
+
+pub fn Point.ripple_above(self, amplitude: F64) -> F64 {
+  (amplitude - @target.high) / @room_above()
+}
+
+pub fn Point.ripple_below(self, amplitude: F64) -> F64 { (@target.low - amplitude) / @room_below() }
+
+pub fn Point.ripple(self, amplitude: F64) -> F64 {
+  max(@ripple_above(amplitude), @ripple_below(amplitude))
+}
+
+pub type Length = Size where it >= 1
+
+// waves[k][i] is the amplitude at points[i] from a 1 in the kth pair of taps from the middle.
+pub type Corridor {
+  pub readonly length: Length,
+  pub readonly points: List<Point>,
+  pub readonly waves: List<List<F64>>,
+}
+
+pub fn Corridor.new(mask: Mask, length: Length) -> Corridor {
+  points = grid(mask, length)
+  waves = List.filled_by((length + 1) / 2, pair => {
+    distance = F64(pair) + if length % 2 == 0 { 0.5 } else { 0.0 }
+    tap_count = if distance == 0.0 { 1.0 } else { 2.0 }
+    points.map(point => tap_count * (tau * point.frequency * distance).cos())
+  })
+
+  Corridor { length, points, waves }
+}
+
+// The amplitude at each point, of the filter whose taps from the middle outward are `half`.
+pub fn Corridor.response(self, half: [F64]) -> List<F64> {
+  require half.size == @waves.size
+
+  var response = List.filled(@points.size, 0.0)
+  for pair, tap in half { add_scaled(edit response, tap, @waves[pair]) }
+  response
+}
+
+pub fn Corridor.worst_ripple(self, response: [F64]) -> F64 {
+  require response.size == @points.size
+
+  var worst = 0.0
+  for i, point in @points { worst = max(worst, point.ripple(response[i])) }
+  worst
+}
+
+// Every band's edges, with evenly spaced points between them.
+fn grid(mask: Mask, length: Length) -> List<Point> {
+  var edges: List<F64> = [0.0, mask.rate / 2.0]
+  for band in mask.bands { edges.extend([band.from, band.to]) }
+  edges.sort_by(edge => edge)
+  edges.dedup()
+
+  var points: List<Point> = [edge_point(mask, edges[0])]
+  for i in 1..edges.size {
+    left = edge_point(mask, edges[i - 1])
+    right = edge_point(mask, edges[i])
+    points.append(points_between(left, right, limits_over(mask, edges[i - 1], edges[i]), length))
+    points.push(right)
+  }
+
+  points
+}
+
+fn edge_point(mask: Mask, edge: F64) -> Point {
+  limits = limits_over(mask, edge, edge)
+  target = Span { low: limits.middle(), high: limits.middle() }
+  Point { frequency: edge / mask.rate, limits, target }
+}
+
+fn points_between(left: Point, right: Point, limits: Span, length: Length) -> List<Point> {
+  // The target reaches to those of both edges. If it jumped where two bands meet, no filter could
+  // follow it, and the ripple would stay near 1 at any length.
+  target = Span {
+    low: min(limits.middle(), min(left.target.low, right.target.low)),
+    high: max(limits.middle(), max(left.target.high, right.target.high)),
+  }
+
+  width = right.frequency - left.frequency
+  wanted = (2.0 * width * F64(steps_per_tap) * F64(length)).ceil()
+  steps = max(wanted.to_int() else panic("a width is under 1"), min_steps_between_edges)
+  List.filled_by(steps - 1, i => {
+    Point { frequency: left.frequency + width * F64(i + 1) / F64(steps), limits, target }
+  })
+}
+
+// The amplitudes that are allowed by every band that covers all of this range.
+fn limits_over(mask: Mask, from: F64, to: F64) -> Span {
+  highest = mask.bands.map(band => band.ceiling).max() else panic("a mask has a band")
+  var high = gap_headroom * amplitude_of(highest), low = -F64.infinity()
+  for band in mask.bands {
+    if not (band.covers(from) and band.covers(to)) { continue }
+    high = min(high, amplitude_of(band.ceiling))
+    if band.floor is some(floor) { low = max(low, amplitude_of(floor)) }
+  }
+
+  Span { low: max(low, -high), high }
+}
+
+fn amplitude_of(decibels: F64) -> F64 { 10.0.pow(decibels / 20.0) }
