@@ -10,4 +10,4 @@
 3. PASS means that the published integers meet every band at every frequency of the dense grid, and FAIL means that they don't.
 4. A band's margin is its worst on that grid. The report never shows more room than there is.
 5. A mask whose bands contradict each other is refused before any design is tried, and bands that agree are never called contradictory.
-6. The unrounded design has the least worst ripple that its length allows.
+6. The unrounded design has the least worst ripple that its length allows, or uses under 0.1% of the mask's room.

@@ -1,4 +1,5 @@
 // Bands and masks that the tests of several modules share.
+import random
 import ./mask { Band, Decibels, Hertz, Mask }
 
 pub fn passband(from: Hertz, to: Hertz, floor: Decibels, ceiling: Decibels) -> Band {
@@ -22,4 +23,23 @@ pub fn staircase() -> Mask {
     stopband(25.0, 50.0, -30.0),
     stopband(32.0, 50.0, -60.0),
   ])
+}
+
+// Passbands and stopbands in turn, of uneven widths and depths, with gaps that may be capped.
+pub fn random_mask(seed: u64) -> Mask {
+  var rng = random.new(seed), bands = List<Band>(), edge = 0.0
+  first = rng.below(2)
+  for i in first..first + 2 + rng.below(4) {
+    from = if bands.is_empty() and rng.below(3) > 0 { 0.0 } else { edge + 1.0 + 4.0 * rng.float() }
+    edge = from + F64(rng.below(12))
+    ripple = 10.0.pow(0.5 - 2.5 * rng.float())
+    depth = 20.0 + 80.0 * rng.float()
+    bands.push(
+      if i % 2 == 0 { passband(from, edge, -ripple, ripple) } else { stopband(from, edge, -depth) }
+    )
+  }
+
+  if rng.below(3) == 0 { edge += 20.0 * rng.float() }
+  if rng.below(2) == 0 { bands.push(stopband(0.0, edge, 0.0)) }
+  Mask(2.0 * edge, bands)
 }

@@ -1,0 +1,140 @@
+// Remez exchange: the real coefficients of one length that have the least worst ripple.
+//
+// A reference has one more point than there are free coefficients, and its points lie on alternate
+// sides of the target. Each round makes the ripple level across them, and then moves them to the
+// peaks of that filter's ripple. The level rises until no peak is above it.
+import ./corridor { Corridor }
+import ./linear
+
+// This leaves 99.9% of the mask's room, and far below it the level is lost in rounding.
+pub const negligible_ripple = 1e-3
+
+// Ripples that differ by less are taken as equal, so that noise doesn't count as peaks.
+const tolerance = 1e-7
+
+// About one exchange in 3,000 crowds its points together and stalls. Another start gets past that.
+const start_offsets = [0.5, 0.25, 0.75, 0.0]
+const max_rounds = 200
+
+// `half` runs from the middle of the filter to its end.
+pub data Ideal { half: List<F64>, ripple: F64 }
+
+type Side = above | below
+data Peak { index: Int, side: Side, ripple: F64 }
+
+// If no exchange settles, this returns the best filter that one of them came across.
+pub fn minimize_ripple(corridor: Corridor) -> Ideal {
+  silence = List.filled(corridor.waves.size, 0.0)
+  var best = Ideal { half: silence, ripple: corridor.worst_ripple(corridor.response(silence)) }
+  for offset in start_offsets {
+    if exchange(corridor, spread_evenly(corridor, offset), edit best) { break }
+  }
+
+  best
+}
+
+// Returns whether it settled.
+fn exchange(corridor: Corridor, take reference: List<Peak>, edit best: Ideal) -> Bool {
+  for _ in 0..max_rounds {
+    (half, level) = level_ripple(corridor, reference) else return false
+    response = corridor.response(half)
+    ripple = corridor.worst_ripple(response)
+    if ripple < best.ripple { best = Ideal { half, ripple } }
+    if ripple <= negligible_ripple or not exceeds(ripple, level) { return true }
+
+    for edit peak in reference { peak.ripple = level }
+    reference = keep_highest(alternating_peaks(corridor, response, reference), reference.size)
+  }
+
+  false
+}
+
+fn exceeds(ripple: F64, level: F64) -> Bool { ripple - level > tolerance * max(level, 1.0) }
+
+// An even length has no gain at half the sample rate, so nothing can be leveled at that point.
+fn usable_points(corridor: Corridor) -> Int {
+  if corridor.length % 2 == 0 { corridor.points.size - 1 } else { corridor.points.size }
+}
+
+// A first reference, which starts at this fraction of its spacing.
+fn spread_evenly(corridor: Corridor, offset: F64) -> List<Peak> {
+  count = corridor.waves.size + 1
+  List.filled_by(count, i => {
+    frequency = 0.5 * (F64(i) + offset) / F64(count)
+    index = corridor.points.partition_point(point => point.frequency < frequency)
+    Peak { index, side: if i % 2 == 0 { :above } else { :below }, ripple: 0.0 }
+  })
+}
+
+// The coefficients whose ripple is the same at every point of the reference, and that ripple.
+fn level_ripple(corridor: Corridor, reference: [Peak]) -> (List<F64>, F64)? {
+  equations = reference.map(peak => {
+    point = corridor.points[peak.index]
+    var row = corridor.waves.map(wave => wave[peak.index])
+    match peak.side {
+      :above => row.extend([-point.room_above(), point.target.high])
+      :below => row.extend([point.room_below(), point.target.low])
+    }
+
+    row
+  })
+
+  var half = try linear.solve(equations)
+  level = half.pop() else panic("the ripple is the last unknown")
+  (half, level)
+}
+
+// The highest peak of each run on one side, among the reference and the points that are worse than
+// it. The reference alternates, so there are at least as many as it has.
+fn alternating_peaks(corridor: Corridor, response: [F64], reference: [Peak]) -> List<Peak> {
+  level = reference[0].ripple
+  candidates = List.filled_by(usable_points(corridor), i => peak_at(corridor, i, response[i]))
+  worst = candidates.find_max_by(candidate => candidate.ripple)
+  var peaks = List<Peak>(), next = 0
+  for index, candidate in candidates {
+    var is_new = true
+    while next < reference.size and reference[next].index == index {
+      add_peak(edit peaks, reference[next])
+      next += 1
+      is_new = false
+    }
+
+    // While the level is below 0, a point of the reference can be worse on its other side. Only the
+    // worst may join on both sides, since two such points would make the equations singular.
+    if exceeds(candidate.ripple, level) and (is_new or worst == index) {
+      add_peak(edit peaks, candidate)
+    }
+  }
+
+  peaks
+}
+
+fn add_peak(edit peaks: List<Peak>, peak: Peak) {
+  if peaks.last() is some(last) and last.side == peak.side {
+    if peak.ripple > last.ripple { peaks[peaks.size - 1] = peak }
+  } else {
+    peaks.push(peak)
+  }
+}
+
+fn peak_at(corridor: Corridor, index: Int, amplitude: F64) -> Peak {
+  above = corridor.points[index].ripple_above(amplitude)
+  below = corridor.points[index].ripple_below(amplitude)
+  Peak { index, side: if above >= below { :above } else { :below }, ripple: max(above, below) }
+}
+
+// Drops the lowest peaks in a way that keeps the sides alternating: from an end, or two together.
+fn keep_highest(take peaks: List<Peak>, count: Size) -> List<Peak> {
+  while peaks.size > count {
+    last = peaks.size - 1
+    lowest = peaks.find_min_by(peak => peak.ripple) else panic("there are peaks")
+    if peaks.size == count + 1 or lowest == 0 or lowest == last {
+      _ = peaks.remove(if peaks[0].ripple <= peaks[last].ripple { 0 } else { last })
+    } else {
+      first = if peaks[lowest - 1].ripple < peaks[lowest + 1].ripple { lowest - 1 } else { lowest }
+      peaks.remove_range(first, first + 2)
+    }
+  }
+
+  peaks
+}

@@ -1,0 +1,50 @@
+import ./mask { Mask }
+import ./samples { lowpass, passband, random_mask, staircase, stopband }
+
+// By the alternation theorem, no filter of the same length has less ripple than this one reaches on
+// alternate sides, at one more point than it has free coefficients.
+fn is_optimal(corridor: Corridor, ideal: Ideal) -> Bool {
+  nearly = ideal.ripple * (1.0 - 1e-5) - 1e-5
+  var sides = List<Side>()
+  for i, amplitude in corridor.response(ideal.half) {
+    if corridor.points[i].ripple(amplitude) > ideal.ripple { return false }
+    if corridor.points[i].ripple_above(amplitude) >= nearly { sides.push(:above) }
+    if corridor.points[i].ripple_below(amplitude) >= nearly { sides.push(:below) }
+  }
+
+  sides.dedup()
+  is_held_by_null =
+    corridor.length % 2 == 0 and corridor.points[corridor.points.size - 1].ripple(0.0) >= nearly
+  sides.size > ideal.half.size or is_held_by_null or ideal.ripple <= 0.001
+}
+
+test "one tap splits the difference between a passband and a stopband" {
+  // The amplitude should be from 1 to 10, and then under 0.1. So (5.5 - tap) / 4.5 = tap / 0.1.
+  mask = Mask(8.0, [passband(0.0, 1.0, 0.0, 20.0), stopband(3.0, 4.0, -20.0)])
+  ideal = minimize_ripple(Corridor(mask, 1))
+  expect ideal.half[0].is_near(0.55 / 4.6, 1e-9)
+  expect ideal.ripple.is_near(5.5 / 4.6, 1e-9)
+}
+
+test "a lowpass has the least ripple at every length" {
+  corridor = Corridor(lowpass(), each(1..60))
+  expect is_optimal(corridor, minimize_ripple(corridor))
+}
+
+test "bands that touch gain room as the filter grows" {
+  expect minimize_ripple(Corridor(staircase(), 75)).ripple < 0.1
+}
+
+type ShortLength = Int where 1 <= it <= 40
+
+test "any mask gets the least ripple" (seed: u64, length: ShortLength) {
+  corridor = Corridor(random_mask(seed), length)
+  expect is_optimal(corridor, minimize_ripple(corridor))
+}
+
+// In turn: noise taken for peaks, a first start that stalls, and two levels that stay below 0.
+test "masks on which the exchange once stalled" {
+  (seed, length) = each((74, 75), (28, 169), (1211, 2), (1202, 3))
+  corridor = Corridor(random_mask(u64(seed)), length)
+  expect is_optimal(corridor, minimize_ripple(corridor))
+}
