@@ -1,0 +1,94 @@
+// Searches for integer coefficients near the ideal ones.
+import ./corridor { Corridor }
+import ./filter { Bits, Filter, fits_word }
+
+// A smaller gain isn't worth a step, and in a long word there could be billions of such steps.
+const least_improvement = 1e-4
+
+pub data Rounded { filter: Filter, ripple: F64 }
+
+pub fn search(corridor: Corridor, ideal: [F64], bits: Bits) -> Rounded {
+  claim result.filter.bits == bits and result.filter.taps.size == corridor.length
+
+  shift = largest_shift(ideal, bits)
+  scaled = ideal.map(tap => tap.ldexp(shift))
+  var walk = Walk.new(corridor, scaled.map(nearest_int), bits, shift)
+  walk.descend(single_taps(ideal.size))
+  Rounded { filter: Filter.mirrored(walk.half, corridor.length, bits, shift), ripple: walk.ripple }
+}
+
+// The finest scale at which every rounded tap fits the word.
+fn largest_shift(ideal: [F64], bits: Bits) -> Int {
+  largest = ideal.map(tap => tap.abs()).max() else panic("a filter has a tap")
+  (_, exponent) = largest.frexp()
+  var shift = bits - exponent
+  while not ideal.all(tap => fits_word(nearest_int(tap.ldexp(shift)), bits)) { shift -= 1 }
+  shift
+}
+
+fn nearest_int(value: F64) -> Int {
+  value.round().to_int() else panic("it's near the word's range")
+}
+
+fn single_taps(count: Size) -> List<List<Int>> {
+  List.filled_by(count, tap => List.filled_by(count, i => if i == tap { 1 } else { 0 }))
+}
+
+// A change to the taps, and what it adds to the response.
+data Move { change: List<Int>, response: List<F64> }
+
+type Walk {
+  corridor: read Corridor,
+  bits: Bits,
+  shift: Int,
+  half: List<Int>,
+  response: List<F64>,
+  ripple: F64,
+  // The corridor's points. Those that ruled out a recent move are first, as they often do the next.
+  suspects: List<Int>,
+}
+
+fn Walk.new(corridor: Corridor, take half: List<Int>, bits: Bits, shift: Int) -> Walk {
+  response = response_of(corridor, half, shift)
+  ripple = corridor.worst_ripple(response)
+  suspects = List.filled_by(corridor.points.size, i => i)
+  Walk { corridor, bits, shift, half, response, ripple, suspects }
+}
+
+fn response_of(corridor: Corridor, half: [Int], shift: Int) -> List<F64> {
+  corridor.response(half.map(tap => F64(tap).ldexp(-shift)))
+}
+
+// Steps either way along one or two directions at a time, until no such step lowers the ripple.
+fn Walk.descend(edit self, directions: [List<Int>]) {
+  changes = directions + directions.map(direction => direction.map(step => -step))
+  moves = changes.map(change => Move { change, response: response_of(@corridor, change, @shift) })
+  stay = Move { change: List.filled(@half.size, 0), response: List.filled(@response.size, 0.0) }
+  loop {
+    before = @ripple
+    for i, first in moves {
+      @step_if_better(first, stay)
+      for second in moves[..i] { @step_if_better(first, second) }
+    }
+
+    if @ripple == before { return }
+  }
+}
+
+fn Walk.step_if_better(edit self, first: Move, second: Move) {
+  goal = @ripple - least_improvement * max(@ripple, 1.0)
+  objection = @suspects.find_where(i => {
+    @corridor.points[i].ripple(@response[i] + first.response[i] + second.response[i]) > goal
+  })
+
+  if objection is some(at) {
+    @suspects.swap(at, at.isqrt() / 2)
+    return
+  }
+
+  half = List.filled_by(@half.size, i => @half[i] + first.change[i] + second.change[i])
+  if not half.all(tap => fits_word(tap, @bits)) { return }
+  @response = response_of(@corridor, half, @shift)
+  @ripple = @corridor.worst_ripple(@response)
+  @half = half
+}

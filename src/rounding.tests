@@ -1,0 +1,34 @@
+import ./remez
+import ./samples { lowpass, random_mask }
+
+expect largest_shift([0.4, -0.1], 8) == 8
+expect largest_shift([0.499], 8) == 7  // At 8 it would round up to 128.
+expect largest_shift([-0.5], 8) == 8
+expect largest_shift([1000.0], 8) == -3
+
+fn plainly_rounded_ripple(corridor: Corridor, ideal: [F64], bits: Bits) -> F64 {
+  unit = 2.0.powi(-largest_shift(ideal, bits))
+  corridor.worst_ripple(corridor.response(ideal.map(tap => (tap / unit).round() * unit)))
+}
+
+test "the search fits a mask that plain rounding misses" {
+  corridor = Corridor(lowpass(), 36)
+  ideal = remez.minimize_ripple(corridor).half
+  expect plainly_rounded_ripple(corridor, ideal, 12) > 1.0
+  expect search(corridor, ideal, 12).ripple < 1.0
+}
+
+type ShortLength = Int where 1 <= it <= 24
+
+test "the search reports its filter's ripple, and is never worse than plain rounding" (
+  seed: u64,
+  length: ShortLength,
+  bits: Bits,
+) {
+  corridor = Corridor(random_mask(seed), length)
+  ideal = remez.minimize_ripple(corridor).half
+  Rounded { filter, ripple } = search(corridor, ideal, bits)
+  half = filter.taps[length / 2..].map(tap => F64(tap) / 2.0.powi(filter.shift))
+  expect ripple == corridor.worst_ripple(corridor.response(half))
+  expect ripple <= plainly_rounded_ripple(corridor, ideal, bits)
+}
