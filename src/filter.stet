@@ -34,3 +34,11 @@ pub fn Filter.gain(self, frequency: F64) -> F64 {
 
   20.0 * sum.abs().ldexp(-@shift).log10()
 }
+
+// Zeros at the ends only add delay.
+pub fn Filter.without_end_zeros(self) -> Filter {
+  claim result.bits == @bits and result.shift == @shift and result.taps.size <= @taps.size
+
+  zeros = @taps.find_where(tap => tap != 0) else return self
+  Filter { bits: @bits, shift: @shift, taps: @taps[zeros..@taps.size - zeros] }
+}

@@ -21,7 +21,7 @@ pub fn judge(mask: Mask, filter: Filter) -> Verdict {
   Verdict { filter, bands: mask.bands.map(band => judge_band(band, mask.rate, filter)) }
 }
 
-spec fn meets(filter: Filter, band: Band, rate: Rate) -> Bool {
+pub spec fn meets(filter: Filter, band: Band, rate: Rate) -> Bool {
   every frequency in dense_grid(band, rate, filter.taps.size) {
     filter.gain(frequency / rate) <= band.ceiling
       and if band.floor is some(floor) { filter.gain(frequency / rate) >= floor }

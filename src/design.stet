@@ -1,0 +1,75 @@
+// Lengthens the filter until its integers fit the mask.
+import ./corridor { Corridor, Length }
+import ./filter { Bits }
+import ./mask { Mask }
+import ./remez { Ideal }
+import ./rounding { Rounded }
+import ./verdict { Verdict, judge, meets }
+
+pub data Design {
+  verdict: Verdict,
+  unrounded_length: Length?,  // the shortest that fits before rounding
+}
+
+// Returns the first filter that passes, or else the one with the least ripple.
+pub fn fit(mask: Mask, bits: Bits, max_length: Length) -> Design {
+  claim result.verdict.filter.bits == bits and result.verdict.filter.taps.size <= max_length
+  claim result.verdict.passes()
+    == every band in mask.bands { meets(result.verdict.filter, band, mask.rate) }
+
+  unrounded_length = shortest_unrounded(mask, max_length)
+  first = unrounded_length else max(max_length - 1, 1)
+  var closest: Rounded? = none, latest_by_parity: [Ideal?; 2] = [none, none]
+  for length in first..=max_length {
+    corridor = Corridor(mask, length)
+    ideal = next_ideal(corridor, latest_by_parity[length % 2])
+    latest_by_parity[length % 2] = ideal
+    if closest is some(best) and ideal.ripple > max(best.ripple, 1.0) { continue }
+
+    rounded = rounding.search(corridor, ideal.half, bits)
+    if rounded.ripple <= 1.0 {
+      verdict = judge(mask, rounded.filter.without_end_zeros())
+      if verdict.passes() { return Design { verdict, unrounded_length } }
+    }
+
+    if not (closest is some(best) and best.ripple <= rounded.ripple) { closest = rounded }
+  }
+
+  best = closest else panic("the first length is always tried")
+  Design { verdict: judge(mask, best.filter.without_end_zeros()), unrounded_length }
+}
+
+// Once the ripple is negligible, more taps only help the rounding, so they start at 0.
+fn next_ideal(corridor: Corridor, two_shorter: Ideal?) -> Ideal {
+  if two_shorter is some(ideal) and ideal.ripple <= remez.negligible_ripple {
+    return Ideal { half: ideal.half + [0.0], ripple: ideal.ripple }
+  }
+
+  remez.minimize_ripple(corridor)
+}
+
+// Grows by a quarter at a time, and then bisects.
+fn shortest_unrounded(mask: Mask, max_length: Length) -> Length? {
+  var too_short = 0, enough: Length = 1
+  while not fits_within(mask, enough) {
+    if enough == max_length { return none }
+    too_short = enough
+    enough = min(enough + enough / 4 + 2, max_length)
+  }
+
+  while enough - too_short > 1 {
+    middle = (too_short + enough) / 2
+    if fits_within(mask, middle) { enough = middle } else { too_short = middle }
+  }
+
+  enough
+}
+
+// Two more taps never hurt, but one more can, so this tries an odd length and an even one.
+fn fits_within(mask: Mask, length: Length) -> Bool {
+  fits_unrounded(mask, length) or (length > 1 and fits_unrounded(mask, length - 1))
+}
+
+fn fits_unrounded(mask: Mask, length: Length) -> Bool {
+  remez.minimize_ripple(Corridor(mask, length)).ripple <= 1.0
+}
