@@ -1,0 +1,28 @@
+import ./mask { Mask }
+import ./samples { passband, stopband }
+
+expect margin_text(0.12349) == "0.1234"
+expect margin_text(-1e-15) == "-0.0001"
+expect margin_text(F64.infinity()) == "Infinity"
+
+test "a report names the band that fails" {
+  mask = Mask(12000.0, [passband(0.0, 2000.0, -3.0, 1.0), stopband(4000.0, 6000.0, -20.0)])
+  expect describe(verdict.judge(mask, Filter.mirrored([2, 1], 3, 4, 2)), mask.rate) == """
+    FAIL: the mask is not met by 3 taps of 4 bits
+
+    Margins (Hz, dB)
+    band  from    to  lowest  highest   margin
+    pass     0  2000      -3        1   0.5012  ok
+    stop  4000  6000    none      -20  -7.9589  FAIL
+
+    Tightest frequencies (Hz, dB)
+    band  frequency      gain   margin
+    pass     2000.0   -2.4988   0.5012
+    pass        0.0    0.0000   1.0000
+    stop     4000.0  -12.0412  -7.9589
+
+    Coefficients (multiply each by 2^-2)
+    1  2  1
+
+    """
+}
