@@ -33,7 +33,7 @@ pub fn Point.ripple(self, amplitude: F64) -> F64 {
   max(@ripple_above(amplitude), @ripple_below(amplitude))
 }
 
-pub type Length = Size where it >= 1
+pub type Length = Int where it >= 1
 
 // waves[k][i] is the amplitude at points[i] from a 1 in the kth pair of taps from the middle.
 pub type Corridor {

@@ -32,6 +32,21 @@ spec fn leave_room(a: Band, b: Band) -> Bool {
 
 pub type Refusal = above_half_rate(Band) | contradiction(needs: Band, forbids: Band) | no_floor
 
+pub fn Refusal.message(self) -> Text {
+  match self {
+    :above_half_rate(band) => "band {band.name} ends above half the sample rate"
+    :no_floor => "no band has a lowest gain, so silence would meet this mask"
+    :contradiction(needs, forbids) => {
+      floor = needs.floor else panic("only a floor can contradict a ceiling")
+      from = max(needs.from, forbids.from)
+      to = min(needs.to, forbids.to)
+      place = if from == to { "at {from} Hz" } else { "from {from} to {to} Hz" }
+      "the mask leaves no room {place}: band {needs.name} needs at least {floor} dB, "
+        + "and band {forbids.name} allows at most {forbids.ceiling} dB"
+    }
+  }
+}
+
 pub fn Mask.new(rate: Rate, take bands: List<Band>) -> Mask {
   claim if succeeds { result.rate == rate and identical(result.bands, old bands) }
   claim succeeds

@@ -13,6 +13,13 @@ pub table Mistake | message: Str {
 
 pub type Unreadable = bad_line(number: Int, mistake: Mistake) | no_rate
 
+pub fn Unreadable.message(self) -> Text {
+  match self {
+    :bad_line(number, mistake) => "line {number}: {mistake.message}"
+    :no_rate => "the mask needs a line `rate HZ` with the sample rate"
+  }
+}
+
 type Line = blank | rate(Rate) | band(Band)
 
 // Fails with an Unreadable, or with the mask's own Refusal.
