@@ -1,9 +1,15 @@
 // Searches for integer coefficients near the ideal ones.
+import math { dot }
 import ./corridor { Corridor }
 import ./filter { Bits, Filter, fits_word }
+import ./lattice { Lattice }
 
 // A smaller gain isn't worth a step, and in a long word there could be billions of such steps.
 const least_improvement = 1e-4
+
+// Every direction costs this share of the mean, which keeps the integers near and the lattice
+// stable.
+const distance_cost = 1e-6
 
 pub data Rounded { filter: Filter, ripple: F64 }
 
@@ -12,9 +18,26 @@ pub fn search(corridor: Corridor, ideal: [F64], bits: Bits) -> Rounded {
 
   shift = largest_shift(ideal, bits)
   scaled = ideal.map(tap => tap.ldexp(shift))
-  var walk = Walk.new(corridor, scaled.map(nearest_int), bits, shift)
-  walk.descend(single_taps(ideal.size))
+  nearest = scaled.map(nearest_int)
+  var walk = Walk.new(corridor, nearest, bits, shift)
+
+  // One step of one tap can be more than a stopband has room for. The lattice's steps change many
+  // taps at once, in ways that move the error to where there is room.
+  lattice = Lattice.reduced(error_costs(corridor), scaled.map(tap => tap - tap.round()))
+  walk.step_if_better(walk.move_by(lattice.near_point().map(nearest_int)), walk.stay())
+  walk.descend(lattice.steps.map(step => step.map(nearest_int)))
   Rounded { filter: Filter.mirrored(walk.half, corridor.length, bits, shift), ripple: walk.ripple }
+}
+
+// What errors in the taps add to the squared error of the response, relative to the mask's room.
+fn error_costs(corridor: Corridor) -> List<List<F64>> {
+  rooms = corridor.points.map(point => point.limits.high - point.limits.low)
+  weighted = corridor.waves.map(wave => List.filled_by(wave.size, i => wave[i] / rooms[i]))
+  var costs =
+    List.filled_by(weighted.size, i => weighted[..i + 1].map(wave => dot(wave, weighted[i])))
+  mean = costs.map(row => row[row.size - 1]).sum() / F64(costs.size)
+  for i in 0..costs.size { costs[i][i] += distance_cost * mean }
+  costs
 }
 
 // The finest scale at which every rounded tap fits the word.
@@ -28,10 +51,6 @@ fn largest_shift(ideal: [F64], bits: Bits) -> Int {
 
 fn nearest_int(value: F64) -> Int {
   value.round().to_int() else panic("it's near the word's range")
-}
-
-fn single_taps(count: Size) -> List<List<Int>> {
-  List.filled_by(count, tap => List.filled_by(count, i => if i == tap { 1 } else { 0 }))
 }
 
 // A change to the taps, and what it adds to the response.
@@ -59,11 +78,17 @@ fn response_of(corridor: Corridor, half: [Int], shift: Int) -> List<F64> {
   corridor.response(half.map(tap => F64(tap).ldexp(-shift)))
 }
 
+fn Walk.move_by(self, change: [Int]) -> Move {
+  Move { change, response: response_of(@corridor, change, @shift) }
+}
+
+fn Walk.stay(self) -> Move { @move_by(List.filled(@half.size, 0)) }
+
 // Steps either way along one or two directions at a time, until no such step lowers the ripple.
 fn Walk.descend(edit self, directions: [List<Int>]) {
   changes = directions + directions.map(direction => direction.map(step => -step))
-  moves = changes.map(change => Move { change, response: response_of(@corridor, change, @shift) })
-  stay = Move { change: List.filled(@half.size, 0), response: List.filled(@response.size, 0.0) }
+  moves = changes.map(change => @move_by(change))
+  stay = @stay()
   loop {
     before = @ripple
     for i, first in moves {

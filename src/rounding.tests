@@ -18,6 +18,11 @@ test "the search fits a mask that plain rounding misses" {
   expect search(corridor, ideal, 12).ripple < 1.0
 }
 
+test "the search finds a fit that changing one or two taps at a time doesn't" {
+  corridor = Corridor(lowpass(), 35)
+  expect search(corridor, remez.minimize_ripple(corridor).half, 11).ripple < 1.0
+}
+
 type ShortLength = Int where 1 <= it <= 24
 
 test "the search reports its filter's ripple, and is never worse than plain rounding" (
