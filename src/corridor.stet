@@ -13,6 +13,9 @@ const min_steps_between_edges = 16
 // the arithmetic. So it's held to this multiple of the mask's highest ceiling.
 const gap_headroom = 2.0
 
+// Limits that differ in decibels can round to one amplitude. This keeps some room between them.
+const floor_slack = 1.0 - 1e-14
+
 pub data Span { low: F64, high: F64 }
 
 fn Span.middle(self) -> F64 { (@low + @high) / 2.0 }
@@ -117,7 +120,7 @@ fn limits_over(mask: Mask, from: F64, to: F64) -> Span {
   for band in mask.bands {
     if not (band.covers(from) and band.covers(to)) { continue }
     high = min(high, amplitude_of(band.ceiling))
-    if band.floor is some(floor) { low = max(low, amplitude_of(floor)) }
+    if band.floor is some(floor) { low = max(low, amplitude_of(floor) * floor_slack) }
   }
 
   Span { low: max(low, -high), high }

@@ -33,6 +33,10 @@ test "too few taps and too few bits both fail, and are told apart" {
   expect not coarse.verdict.passes() and coarse.unrounded_length is not none
 }
 
+test "limits that are a hair apart still get a verdict" {
+  expect fit(Mask(2.0, [passband(0.5, 1.0, -1e-20, 0.0)]), 8, 10).verdict.passes()
+}
+
 test "bisection finds the length that trying each in turn does" {
   mask = random_mask(u64(each(0..30)))
   lengths = List.filled_by(50, i => i + 1)

@@ -1,7 +1,7 @@
 // A mask: the highest and lowest gain that a filter may have in each frequency band.
 
 pub type Hertz = F64 where 0.0 <= it <= F64.max_value()
-pub type Rate = Hertz where it > 0.0
+pub type Rate = Hertz where it >= 1e-300  // Double precision can't halve a much smaller one.
 
 // Much beyond this range, a limit would be lost in the rounding of double precision.
 pub type Decibels = F64 where -200.0 <= it <= 200.0

@@ -3,7 +3,7 @@ import ./mask { Band, Decibels, Hertz, Mask, Rate }
 
 pub table Mistake | message: Str {
   unknown_line    | "expected `rate HZ` or `band NAME FROM TO LOWEST HIGHEST`"
-  bad_rate        | "the sample rate must be a number of hertz above 0"
+  bad_rate        | "the sample rate must be a number of hertz, at least 1e-300"
   second_rate     | "the sample rate is given twice"
   bad_frequency   | "a frequency must be a number of hertz, 0 or more"
   reversed_band   | "the band ends before it starts"

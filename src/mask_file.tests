@@ -12,6 +12,7 @@ expect parse("\u{feff}rate 2\nband a 0 1 -1 1").rate == 2.0
 
 expect parse("") fails Unreadable.no_rate
 expect parse("rate 0") fails Unreadable.bad_line(1, :bad_rate)
+expect parse("rate 5e-324") fails Unreadable.bad_line(1, :bad_rate)
 expect parse("rate 1e999") fails Unreadable.bad_line(1, :bad_rate)
 expect parse("rate 2\n\nrate 2") fails Unreadable.bad_line(3, :second_rate)
 expect parse("band a 0 1 -1") fails Unreadable.bad_line(1, :unknown_line)
