@@ -2,12 +2,12 @@
 //
 // An amplitude is a gain with a sign, as a ratio. Ripple is measured in units of the room that the
 // mask leaves, so that in any band 0 is on target and 1 is on a limit.
-import math { tau }
+import math { pi, tau }
 import ./linear { add_scaled }
 import ./mask { Mask }
 
-const steps_per_tap = 16  // from 0 to half the sample rate
-const min_steps_between_edges = 16
+const steps_per_tap = 32  // from 0 to half the sample rate
+const min_steps_between_edges = 64
 
 // Where no band applies, a free design could swing high enough to use up the word size and spoil
 // the arithmetic. So it's held to this multiple of the mask's highest ceiling.
@@ -73,7 +73,7 @@ pub fn Corridor.worst_ripple(self, response: [F64]) -> F64 {
   worst
 }
 
-// Every band's edges, with evenly spaced points between them.
+// Every band's edges, and the points between them.
 fn grid(mask: Mask, length: Length) -> List<Point> {
   var edges: List<F64> = [0.0, mask.rate / 2.0]
   for band in mask.bands { edges.extend([band.from, band.to]) }
@@ -109,7 +109,9 @@ fn points_between(left: Point, right: Point, limits: Span, length: Length) -> Li
   wanted = (2.0 * width * F64(steps_per_tap) * F64(length)).ceil()
   steps = max(wanted.to_int() else panic("a width is under 1"), min_steps_between_edges)
   List.filled_by(steps - 1, i => {
-    Point { frequency: left.frequency + width * F64(i + 1) / F64(steps), limits, target }
+    // Ripples narrow toward a band's edges, so the points do too.
+    fraction = (1.0 - (pi * F64(i + 1) / F64(steps)).cos()) / 2.0
+    Point { frequency: left.frequency + width * fraction, limits, target }
   })
 }
 

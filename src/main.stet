@@ -52,7 +52,7 @@ fn read_mask(file: cli.FileOrDash) -> Mask {
 fn advice(found: Design) -> Text {
   length =
     found.unrounded_length else return "None fits before rounding either, so raise --max-taps."
-  "Length {length} fits before rounding, so raise --bits."
+  "Length {length} fits before rounding, so raise --bits, or else --max-taps."
 }
 
 fn complain(message: Str) { io.print_error("maskfit: {message}") }

@@ -27,7 +27,9 @@ test "a mask that isn't met exits with 1, and says what to raise" with scenarios
 
     coarse = run_command("- --bits 2 --max-taps 3", input: "rate 2\nband flat 0 1 -3 -2.9")
     expect coarse.exit_code == 1 and coarse.stdout.starts_with("FAIL")
-    expect coarse.stderr.ends_with("Length 1 fits before rounding, so raise --bits.\n")
+    expect coarse.stderr.ends_with(
+      "Length 1 fits before rounding, so raise --bits, or else --max-taps.\n"
+    )
   })
 }
 
