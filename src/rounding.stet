@@ -4,7 +4,7 @@ import ./corridor { Corridor }
 import ./filter { Bits, Filter, fits_word }
 import ./lattice { Lattice }
 
-// A smaller gain isn't worth a step, and in a long word there could be billions of such steps.
+// Any less isn't worth a step, and in a long word there could be billions of such steps.
 const least_improvement = 1e-4
 
 // Every direction costs this share of the mean, which keeps the integers near and the lattice
@@ -113,7 +113,12 @@ fn Walk.step_if_better(edit self, first: Move, second: Move) {
 
   half = List.filled_by(@half.size, i => @half[i] + first.change[i] + second.change[i])
   if not half.all(tap => fits_word(tap, @bits)) { return }
-  @response = response_of(@corridor, half, @shift)
-  @ripple = @corridor.worst_ripple(@response)
+
+  // The sums above round differently. Trusting them could lead the walk in a circle.
+  response = response_of(@corridor, half, @shift)
+  ripple = @corridor.worst_ripple(response)
+  if ripple >= @ripple { return }
   @half = half
+  @response = response
+  @ripple = ripple
 }
