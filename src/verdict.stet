@@ -17,6 +17,10 @@ pub fn Verdict.passes(self) -> Bool { @bands.all(band => band.passes) }
 pub fn judge(mask: Mask, filter: Filter) -> Verdict {
   claim result.filter == filter
   claim result.passes() == every band in mask.bands { meets(filter, band, mask.rate) }
+  claim result.bands.size == mask.bands.size
+  claim every i, band in mask.bands {
+    is_worst_margin(result.bands[i].margin, filter, band, mask.rate)
+  }
 
   Verdict { filter, bands: mask.bands.map(band => judge_band(band, mask.rate, filter)) }
 }
@@ -28,11 +32,17 @@ pub spec fn meets(filter: Filter, band: Band, rate: Rate) -> Bool {
   }
 }
 
+spec fn is_worst_margin(margin: F64, filter: Filter, band: Band, rate: Rate) -> Bool {
+  grid = dense_grid(band, rate, filter.taps.size)
+  (every frequency in grid { not margin_of(band, filter.gain(frequency / rate)) < margin })
+    and (any frequency in grid {
+      identical(margin_of(band, filter.gain(frequency / rate)), margin)
+    })
+}
+
 fn judge_band(band: Band, rate: Rate, filter: Filter) -> BandVerdict {
   claim result.passes == meets(filter, band, rate)
-  claim every frequency in dense_grid(band, rate, filter.taps.size) {
-    not margin_of(band, filter.gain(frequency / rate)) < result.margin
-  }
+  claim is_worst_margin(result.margin, filter, band, rate)
 
   readings = dense_grid(band, rate, filter.taps.size).map(frequency => {
     gain = filter.gain(frequency / rate)
