@@ -5,7 +5,12 @@ import math { tau }
 pub type Bits = Int where 2 <= it <= 53
 
 // Whether the value fits a two's complement word.
-pub fn fits_word(value: Int, bits: Bits) -> Bool { -(1 << (bits - 1)) <= value < (1 << (bits - 1)) }
+pub fn fits_word(value: Int, bits: Bits) -> Bool {
+  // From the word's top bit upward, there are only copies of the sign.
+  claim result == ((value >> (bits - 1)) == if value < 0 { -1 } else { 0 })
+
+  -(1 << (bits - 1)) <= value < (1 << (bits - 1))
+}
 
 pub type Filter { pub readonly bits: Bits, pub readonly shift: Int, pub readonly taps: List<Int> }
   claim every i in 0..@taps.size { @taps[i] == @taps[@taps.size - 1 - i] }
@@ -14,7 +19,7 @@ pub type Filter { pub readonly bits: Bits, pub readonly shift: Int, pub readonly
 // `half` runs from the middle of the filter to its end.
 pub fn Filter.mirrored(half: [Int], length: Size, bits: Bits, shift: Int) -> Filter {
   require half.size == (length + 1) / 2
-  require every tap in half { fits_word(tap, bits) }
+  proved require every tap in half { fits_word(tap, bits) }
 
   claim result.bits == bits and result.shift == shift and result.taps.size == length
   claim result.taps[length / 2..] == half

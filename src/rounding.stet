@@ -42,6 +42,8 @@ fn error_costs(corridor: Corridor) -> List<List<F64>> {
 
 // The finest scale at which every rounded tap fits the word.
 fn largest_shift(ideal: [F64], bits: Bits) -> Int {
+  claim every tap in ideal { fits_word(nearest_int(tap.ldexp(result)), bits) }
+
   largest = ideal.map(tap => tap.abs()).max() else panic("a filter has a tap")
   (_, exponent) = largest.frexp()
   var shift = bits - exponent
@@ -66,8 +68,11 @@ type Walk {
   // The corridor's points. Those that ruled out a recent move are first, as they often do the next.
   suspects: List<Int>,
 }
+  claim every tap in @half { fits_word(tap, @bits) }
 
 fn Walk.new(corridor: Corridor, take half: List<Int>, bits: Bits, shift: Int) -> Walk {
+  proved require every tap in half { fits_word(tap, bits) }
+
   response = response_of(corridor, half, shift)
   ripple = corridor.worst_ripple(response)
   suspects = List.filled_by(corridor.points.size, i => i)
