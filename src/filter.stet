@@ -43,6 +43,14 @@ pub fn Filter.gain(self, frequency: F64) -> F64 {
 // Zeros at the ends only add delay.
 pub fn Filter.without_end_zeros(self) -> Filter {
   claim result.bits == @bits and result.shift == @shift and result.taps.size <= @taps.size
+  spec dropped = (@taps.size - result.taps.size) / 2
+  claim result.taps == @taps[dropped..@taps.size - dropped]
+  claim every i in 0..dropped { @taps[i] == 0 }
+  claim if @taps.all(tap => tap == 0) {
+    result == self
+  } else {
+    result.taps.size > 0 and result.taps[0] != 0
+  }
 
   zeros = @taps.find_where(tap => tap != 0) else return self
   Filter { bits: @bits, shift: @shift, taps: @taps[zeros..@taps.size - zeros] }
