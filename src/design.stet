@@ -4,7 +4,7 @@ import ./filter { Bits }
 import ./mask { Mask }
 import ./remez { Ideal }
 import ./rounding { Rounded }
-import ./verdict { Verdict, judge, meets }
+import ./verdict { Verdict, has_true_rows, judge, meets }
 
 pub data Design {
   verdict: Verdict,
@@ -16,6 +16,7 @@ pub fn fit(mask: Mask, bits: Bits, max_length: Length) -> Design {
   claim result.verdict.filter.bits == bits and result.verdict.filter.taps.size <= max_length
   claim result.verdict.passes()
     == every band in mask.bands { meets(result.verdict.filter, band, mask.rate) }
+  claim has_true_rows(result.verdict, mask)
 
   unrounded_length = shortest_unrounded(mask, max_length)
   first = unrounded_length else max(max_length - 1, 1)

@@ -17,10 +17,7 @@ pub fn Verdict.passes(self) -> Bool { @bands.all(band => band.passes) }
 pub fn judge(mask: Mask, filter: Filter) -> Verdict {
   claim result.filter == filter
   claim result.passes() == every band in mask.bands { meets(filter, band, mask.rate) }
-  claim result.bands.size == mask.bands.size
-  claim every i, band in mask.bands {
-    is_worst_margin(result.bands[i].margin, filter, band, mask.rate)
-  }
+  claim has_true_rows(result, mask)
 
   Verdict { filter, bands: mask.bands.map(band => judge_band(band, mask.rate, filter)) }
 }
@@ -32,17 +29,34 @@ pub spec fn meets(filter: Filter, band: Band, rate: Rate) -> Bool {
   }
 }
 
+// There's one row for each of the mask's bands, in order, and it's about the verdict's own filter.
+pub spec fn has_true_rows(verdict: Verdict, mask: Mask) -> Bool {
+  verdict.bands.size == mask.bands.size and every i, band in mask.bands {
+    is_true_row(verdict.bands[i], verdict.filter, band, mask.rate)
+  }
+}
+
+spec fn is_true_row(row: BandVerdict, filter: Filter, band: Band, rate: Rate) -> Bool {
+  identical(row.band, band)
+    and row.passes == meets(filter, band, rate)
+    and row.passes == (row.margin >= 0.0)
+    and is_worst_margin(row.margin, filter, band, rate)
+}
+
 spec fn is_worst_margin(margin: F64, filter: Filter, band: Band, rate: Rate) -> Bool {
   grid = dense_grid(band, rate, filter.taps.size)
-  (every frequency in grid { not margin_of(band, filter.gain(frequency / rate)) < margin })
-    and (any frequency in grid {
-      identical(margin_of(band, filter.gain(frequency / rate)), margin)
-    })
+  (every frequency in grid { not room(band, filter.gain(frequency / rate)) < margin })
+    and (any frequency in grid { identical(room(band, filter.gain(frequency / rate)), margin) })
+}
+
+// What the claims mean by a margin. It's apart from `margin_of`, so that a slip there is caught.
+spec fn room(band: Band, gain: F64) -> F64 {
+  below_ceiling = band.ceiling - gain
+  if band.floor is some(floor) { min(below_ceiling, gain - floor) } else { below_ceiling }
 }
 
 fn judge_band(band: Band, rate: Rate, filter: Filter) -> BandVerdict {
-  claim result.passes == meets(filter, band, rate)
-  claim is_worst_margin(result.margin, filter, band, rate)
+  claim is_true_row(result, filter, band, rate)
 
   readings = dense_grid(band, rate, filter.taps.size).map(frequency => {
     gain = filter.gain(frequency / rate)
@@ -75,6 +89,7 @@ fn allows(band: Band, gain: F64) -> Bool {
 
 // The decibels from a gain to the band's nearer limit. It's negative outside the limits.
 fn margin_of(band: Band, gain: F64) -> F64 {
+  claim identical(result, room(band, gain))
   claim (result >= 0.0) == allows(band, gain)
 
   floor = band.floor else return band.ceiling - gain
