@@ -53,6 +53,7 @@ The integer search isn't exhaustive, so a shorter filter may exist, and FAIL doe
 - The filter that is judged is exactly symmetric and no longer than `--max-taps`, and every coefficient fits `--bits`.
 - It passes just when its computed gain is within every band's limits at every frequency of that band's grid. A grid has both of the band's edges, and over 1,024 points.
 - The verdict has a row for each of the mask's bands, in order. A row is ok just when the filter meets that band, and its margin is that band's worst on the grid.
+- Each of a row's one to three tightest frequencies is on the grid, with the gain and margin that are computed there. The first has the band's margin.
 - A mask is refused if, at any frequency, one band's lowest gain reaches any band's highest. The design can only be given a mask that wasn't refused. Bands that agree are accepted, as long as they end by half the sample rate and one has a lowest gain.
 
 ## What's only tested

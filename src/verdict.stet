@@ -41,6 +41,17 @@ spec fn is_true_row(row: BandVerdict, filter: Filter, band: Band, rate: Rate) ->
     and row.passes == meets(filter, band, rate)
     and row.passes == (row.margin >= 0.0)
     and is_worst_margin(row.margin, filter, band, rate)
+    and 1 <= row.tightest.size <= 3
+    and (row.tightest[0].margin == row.margin or row.margin.is_nan())
+    and every reading in row.tightest { is_true_reading(reading, filter, band, rate) }
+}
+
+spec fn is_true_reading(reading: Reading, filter: Filter, band: Band, rate: Rate) -> Bool {
+  (any frequency in dense_grid(band, rate, filter.taps.size) {
+    identical(frequency, reading.frequency)
+  })
+    and identical(reading.gain, filter.gain(reading.frequency / rate))
+    and identical(reading.margin, room(band, reading.gain))
 }
 
 spec fn is_worst_margin(margin: F64, filter: Filter, band: Band, rate: Rate) -> Bool {
@@ -98,8 +109,31 @@ fn margin_of(band: Band, gain: F64) -> F64 {
 
 // The bottoms of the deepest dips in the margin, so that one ripple isn't listed several times.
 fn tightest_of(readings: [Reading]) -> List<Reading> {
+  claim every dip in result {
+    any reading in readings { identical(reading, dip) }
+  }
+
+  claim result.size <= 3 and result.is_empty() == readings.is_empty()
+  claim if every reading in readings { not reading.margin.is_nan() } {
+    every reading in readings { result[0].margin <= reading.margin }
+  }
+
   var dips = List<Reading>()
   for i, reading in readings {
+    invariant every dip in dips {
+      any other in readings { identical(other, dip) }
+    }
+
+    invariant i == 0
+      or not dips.is_empty()
+      or (i < readings.size and readings[i].margin < readings[i - 1].margin)
+    invariant if every other in readings { not other.margin.is_nan() } {
+      every earlier in readings[..i] {
+        (any dip in dips { dip.margin <= earlier.margin })
+          or (i < readings.size and readings[i].margin < readings[i - 1].margin <= earlier.margin)
+      }
+    }
+
     has_fallen = i == 0 or reading.margin < readings[i - 1].margin
     falls_further = i + 1 < readings.size and readings[i + 1].margin < reading.margin
     if has_fallen and not falls_further { dips.push(reading) }

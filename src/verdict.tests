@@ -39,4 +39,16 @@ test "the tightest frequencies begin with the band's margin, and are in order" (
   expect result.tightest.map(reading => reading.margin).is_sorted()
 }
 
+fn tightest_places(margins: [F64]) -> List<F64> {
+  readings =
+    List.filled_by(margins.size, i => Reading { frequency: F64(i), gain: 0.0, margin: margins[i] })
+  tightest_of(readings).map(reading => reading.frequency)
+}
+
+test "each ripple is listed once, even if it's flat, and only the three deepest are" {
+  expect tightest_places([3.0, 1.0, 0.0, 2.0, 9.0, 8.0]) == [2.0, 5.0]
+  expect tightest_places([1.0, 1.0, 1.0]) == [0.0]
+  expect tightest_places([4.0, 9.0, 2.0, 9.0, 3.0, 9.0, -1.0]) == [6.0, 2.0, 4.0]
+}
+
 expect dense_grid(stopband(0.0, 4.0, 0.0), 8.0, 100).size == 12801
