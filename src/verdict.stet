@@ -7,6 +7,9 @@ const steps_per_tap = 128  // from 0 to half the sample rate
 const min_steps_per_band = 1024
 const tightest_per_band = 3
 
+// A rise of fewer decibels between two dips is taken for rounding noise within one ripple.
+const least_crest = 1e-6
+
 pub data Reading { frequency: F64, gain: F64, margin: F64 }
 pub data BandVerdict { band: Band, passes: Bool, margin: F64, tightest: List<Reading> }
 
@@ -118,27 +121,32 @@ fn tightest_of(readings: [Reading]) -> List<Reading> {
     every reading in readings { result[0].margin <= reading.margin }
   }
 
-  var dips = List<Reading>()
+  first = readings.first() else return []
+  var dips = List<Reading>(), bottom = first
+  var crest = first.margin  // the highest margin since the bottom
   for i, reading in readings {
     invariant every dip in dips {
       any other in readings { identical(other, dip) }
     }
 
-    invariant i == 0
-      or not dips.is_empty()
-      or (i < readings.size and readings[i].margin < readings[i - 1].margin)
+    invariant any other in readings { identical(other, bottom) }
     invariant if every other in readings { not other.margin.is_nan() } {
       every earlier in readings[..i] {
-        (any dip in dips { dip.margin <= earlier.margin })
-          or (i < readings.size and readings[i].margin < readings[i - 1].margin <= earlier.margin)
+        bottom.margin <= earlier.margin or any dip in dips { dip.margin <= earlier.margin }
       }
     }
 
-    has_fallen = i == 0 or reading.margin < readings[i - 1].margin
-    falls_further = i + 1 < readings.size and readings[i + 1].margin < reading.margin
-    if has_fallen and not falls_further { dips.push(reading) }
+    is_new_dip = crest > max(bottom.margin, reading.margin) + least_crest
+    if is_new_dip { dips.push(bottom) }
+    if is_new_dip or reading.margin < bottom.margin {
+      bottom = reading
+      crest = reading.margin
+    } else {
+      crest = max(crest, reading.margin)
+    }
   }
 
+  dips.push(bottom)
   dips.sort_by(reading => reading.margin)
   dips.truncate(tightest_per_band)
   dips

@@ -51,4 +51,10 @@ test "each ripple is listed once, even if it's flat, and only the three deepest 
   expect tightest_places([4.0, 9.0, 2.0, 9.0, 3.0, 9.0, -1.0]) == [6.0, 2.0, 4.0]
 }
 
+test "level stretches and rounding noise on a slope aren't ripples" {
+  expect tightest_places([3.0, 2.0, 2.0, 1.0, 1.0, 0.0]) == [5.0]
+  expect tightest_places([0.0, 1.0, 1.0 - 1e-15, 2.0]) == [0.0]
+  expect judge_band(passband(0.0, 0.001, -1.0, 2.0), 48000.0, smoother).tightest.size == 1
+}
+
 expect dense_grid(stopband(0.0, 4.0, 0.0), 8.0, 100).size == 12801
