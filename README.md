@@ -51,14 +51,15 @@ The integer search isn't exhaustive, so a shorter filter may exist, and FAIL doe
 ## What's proved
 
 - The filter that is judged is exactly symmetric and no longer than `--max-taps`, and every coefficient fits `--bits`.
-- It passes just when its computed gain is within every band's limits at every frequency of that band's grid. A grid has both of the band's edges, and over 1,024 points.
+- It passes just when its computed gain is within every band's limits at every frequency of that band's grid.
+- A grid runs from one edge of its band to the other, and never leaves it. At sample rates from 1e-20 to 1e20 Hz, no step is wider than 1/1024 of the band, or than the rate divided by 256 times the taps, give or take 1e-13 of the rate for rounding.
 - The verdict has a row for each of the mask's bands, in order. A row is ok just when the filter meets that band, and its margin is that band's worst on the grid.
 - Each of a row's one to three tightest frequencies is on the grid, with the gain and margin that are computed there. The first has the band's margin.
 - A mask is refused if, at any frequency, one band's lowest gain reaches any band's highest. The design can only be given a mask that wasn't refused. Bands that agree are accepted, as long as they end by half the sample rate and one has a lowest gain.
 
 ## What's only tested
 
-- The gain's formula, in double precision, and the grid's even spacing of at least 128 steps a tap up to half the sample rate. Nothing is claimed between grid points.
+- The gain's formula, in double precision, that the grid's steps are all equal, and their width at more extreme rates. Nothing is claimed between grid points.
 - That the exchange reaches the least ripple, by the alternation theorem on random masks.
 - The search for a length and for integers, which is never worse than plain rounding.
 - Reading the mask, choosing the tightest frequencies and printing. test/recheck.py judges the printed integers again by a separate calculation.

@@ -23,6 +23,7 @@ pub type Mask { pub readonly rate: Rate, pub readonly bands: List<Band> }
   claim every a in @bands {
     every b in @bands { leave_room(a, b) }
   }
+  claim every band in @bands { band.to <= @rate / 2.0 }
 
 spec fn leave_room(a: Band, b: Band) -> Bool {
   every frequency: F64 {

@@ -1,10 +1,9 @@
 // Judges the published integers against the mask's own bands. It shares nothing with the design,
 // so a mistake there can cost taps but can't earn a pass.
 import ./filter { Filter }
+import ./frequencies { dense_grid }
 import ./mask { Band, Mask, Rate }
 
-const steps_per_tap = 128  // from 0 to half the sample rate
-const min_steps_per_band = 1024
 const tightest_per_band = 3
 
 // A rise of fewer decibels between two dips is taken for rounding noise within one ripple.
@@ -83,18 +82,6 @@ fn judge_band(band: Band, rate: Rate, filter: Filter) -> BandVerdict {
     margin: readings.map(reading => reading.margin).min() else panic("a grid has its edges"),
     tightest: tightest_of(readings),
   }
-}
-
-// Evenly spaced frequencies, from one edge of the band to the other.
-fn dense_grid(band: Band, rate: Rate, length: Size) -> List<F64> {
-  claim result.size > 1024 and result.first() == band.from and result.last() == band.to
-
-  width = band.to - band.from
-  wanted = (2.0 * (width / rate) * F64(steps_per_tap) * F64(length)).ceil()
-  steps = max(wanted.to_int() else panic("a band is narrower than the rate"), min_steps_per_band)
-  var grid = List.filled_by(steps, step => band.from + width * (F64(step) / F64(steps)))
-  grid.push(band.to)
-  grid
 }
 
 fn allows(band: Band, gain: F64) -> Bool {

@@ -56,5 +56,3 @@ test "level stretches and rounding noise on a slope aren't ripples" {
   expect tightest_places([0.0, 1.0, 1.0 - 1e-15, 2.0]) == [0.0]
   expect judge_band(passband(0.0, 0.001, -1.0, 2.0), 48000.0, smoother).tightest.size == 1
 }
-
-expect dense_grid(stopband(0.0, 4.0, 0.0), 8.0, 100).size == 12801
