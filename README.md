@@ -56,6 +56,7 @@ The integer search isn't exhaustive, so a shorter filter may exist, and FAIL doe
 - The verdict has a row for each of the mask's bands, in order. A row is ok just when the filter meets that band, and its margin is that band's worst on the grid.
 - Each of a row's one to three tightest frequencies is on the grid, with the gain and margin that are computed there. The first has the band's margin.
 - A mask is refused if, at any frequency, one band's lowest gain reaches any band's highest. The design can only be given a mask that wasn't refused. Bands that agree are accepted, as long as they end by half the sample rate and one has a lowest gain.
+- The command designs for the mask and options that it read, and prints the report of that design. It exits with 0 only for a pass, with 1 only for a failure, and with 2 just when no design was tried.
 
 ## What's only tested
 

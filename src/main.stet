@@ -23,6 +23,30 @@ data Options {
 Options is cli.Cli { mask as "MASK" }
 
 fn main() -> u8 {
+  // The design is given the mask that was read, and the options that were asked for.
+  claim before design.fit(mask, bits, max_length) {
+    any cli.read<Options>(_, _, _, _, _) returned options {
+      bits == options.bits
+        and max_length == options.max_taps
+        and last read_mask returned accepted
+        and identical(accepted, mask)
+    }
+  }
+
+  // What's printed is the report of that design, and the exit code is its verdict.
+  claim before report.describe(verdict, _) {
+    last design.fit returned found and identical(found.verdict, verdict)
+  }
+
+  claim if result == 0 or result == 1 {
+    (any report.describe returned text { io.printed() == text.bytes })
+      and last design.fit returned found
+      and found.verdict.passes() == (result == 0)
+  }
+
+  // Input is refused before any design is tried, and never after.
+  claim (result == 2) == (design.fit never called)
+
   options = cli.read<Options>("maskfit") catch e { return cli.report(e) }
   mask = read_mask(options.mask) catch e {
     complain(match e {
