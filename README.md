@@ -38,7 +38,7 @@ Bands include their edges, and may overlap, as in masks/voice.mask. A name is on
      -13   -93  -36   40    41    -5  -28  -15
        2     5
 
-A margin is the distance to the band's nearer limit, and is negative outside it. Read the coefficients row by row.
+A margin is the distance to the band's nearer limit, and is negative outside it. Read the coefficients row by row. Each band is judged on an even grid, of 256 × taps × its width ÷ the rate steps, rounded up, and at least 1,024.
 
 - `--bits N` is the two's complement word size, from 2 to 53. The default is 16.
 - `--max-taps N` is the longest filter to try. The default is 255.
@@ -63,4 +63,4 @@ The integer search isn't exhaustive, so a shorter filter may exist, and FAIL doe
 - The gain's formula, in double precision, that the grid's steps are all equal, and their width at more extreme rates. Nothing is claimed between grid points.
 - That the exchange reaches the least ripple, by the alternation theorem on random masks.
 - The search for a length and for integers, which is never worse than plain rounding.
-- Reading the mask, choosing the tightest frequencies and printing. test/recheck.py judges the printed integers again by a separate calculation.
+- Reading the mask, choosing the tightest frequencies and printing. test/recheck.py judges the printed integers again by a separate calculation, and holds every printed margin, gain and frequency to its last place.

@@ -7,7 +7,8 @@ import re
 import subprocess
 
 RATE = 2000
-STEPS = 10007
+OTHER_STEPS = 10007  # It's prime, so this grid shares only a band's edges with the program's.
+PLACE = 1e-4  # the last printed place of a gain or a margin
 NULL_GAIN = -300  # An exact null is measured as rounding noise, somewhere below this many decibels.
 LOWPASS = [(0, 300, -0.1, 0.1), (500, 1000, None, -60)]
 SHARP = [(0, 300, -0.05, 0.05), (327, 1000, None, -80)]
@@ -17,41 +18,114 @@ NOTCH = [(0, 400, -1, 1), (500, 500, None, -50), (600, 1000, -1, 1)]
 STAIRCASE = [(0, 1000, None, 0), (0, 100, None, -50), (100, 200, None, -20), (300, 600, -1, 0)]
 
 
-def gain(taps, frequency):
+def amplitude(taps, frequency):
     delay = cmath.exp(-2j * math.pi * frequency / RATE)
     response = 0
     for tap in taps:
         response = response * delay + tap
-    return 20 * math.log10(abs(response)) if response else -math.inf
+    return abs(response)
 
 
-def margin(taps, start, end, floor, ceiling):
-    gains = [gain(taps, start + (end - start) * i / STEPS) for i in range(STEPS + 1)]
-    return min(ceiling - max(gains), math.inf if floor is None else min(gains) - floor)
+def decibels(ratio):
+    return 20 * math.log10(ratio) if ratio > 0 else -math.inf
+
+
+def gain_range(taps, frequency):
+    """The least and most that double precision could make of the gain. They're about 1e-10 dB
+    apart at -60 dB, and the difference only reaches a printed place below -180 dB."""
+    noise = 2e-15 * sum(map(abs, taps))
+    found = amplitude(taps, frequency)
+    return decibels(found - noise) - 1e-12, decibels(found + noise) + 1e-12
+
+
+def margin_range(band, least_gain, most_gain):
+    _, _, floor, ceiling = band
+    if floor is None:
+        return ceiling - most_gain, ceiling - least_gain
+    least = min(ceiling - most_gain, least_gain - floor)
+    return least, min(ceiling - least_gain, most_gain - floor)
+
+
+def grid(band, steps):
+    start, end, _, _ = band
+    return [start + (end - start) * i / steps for i in range(steps + 1)]
+
+
+def is_rounded_down(shown, least, most):
+    return least - PLACE <= float(shown) <= most
+
+
+def check_band(taps, band, row, tightest):
+    """Holds a band's rows to their last printed place, on the grid that README.md describes."""
+    start, end, _, _ = band
+    *limits, margin, outcome = row
+    assert tuple(None if word == "none" else float(word) for word in limits) == band, row
+
+    frequencies = grid(band, max(1024, math.ceil((end - start) / RATE * 256 * len(taps))))
+    gains = [gain_range(taps, frequency) for frequency in frequencies]
+    least, most = zip(*(margin_range(band, *gain) for gain in gains))
+    assert is_rounded_down(margin, min(least), min(most)), (row, min(least), min(most))
+    assert outcome == ("ok" if min(least) >= 0 else "FAIL"), row
+
+    assert 1 <= len(tightest) <= 3 and tightest[0][2] == margin, tightest
+    assert tightest == sorted(tightest, key=lambda reading: float(reading[2])), tightest
+    places = []
+    for frequency, gain, room in tightest:
+        at = min(range(len(frequencies)), key=lambda i: abs(frequencies[i] - float(frequency)))
+        assert abs(frequencies[at] - float(frequency)) <= 0.005 + 1e-9, frequency
+        assert gains[at][0] - PLACE / 2 <= float(gain) <= gains[at][1] + PLACE / 2, gain
+        assert is_rounded_down(room, least[at], most[at]), (room, least[at], most[at])
+        assert least[at] <= min(most[max(at - 1, 0) : at + 2]), f"{frequency} isn't at a dip"
+        places.append(at)
+
+    assert len(set(places)) == len(places), tightest
+    cutoff = least[places[-1]] if len(places) == 3 else math.inf
+    padded = [math.inf, *least, math.inf]
+    for at, room in enumerate(most):
+        is_deeper_dip = room < min(padded[at], padded[at + 2], cutoff)
+        assert at in places or not is_deeper_dip, f"the dip at {frequencies[at]} is left out"
+
+
+def check_between_points(taps, band, row):
+    """A peak can fall between the grid's points, so another grid only has to agree roughly."""
+    *_, margin, outcome = row
+    gains = [decibels(amplitude(taps, frequency)) for frequency in grid(band, OTHER_STEPS)]
+    found, _ = margin_range(band, min(gains), max(gains))
+    both_null = band[3] - min(float(margin), found) < NULL_GAIN
+    assert abs(float(margin) - found) < 0.01 or both_null, (row, found)
+    assert (outcome == "ok") == (found >= 0), (row, found)
+
+
+def rows_of(table):
+    return [line.split() for line in table.splitlines()[2:]]
 
 
 def check(bands, bits, max_taps=255, passes=True):
+    names = [f"b{number}" for number in range(len(bands))]
     mask = f"rate {RATE}\n"
-    for number, band in enumerate(bands):
-        mask += f"band b{number} {' '.join(map(str, band)).lower()}\n"
+    for name, band in zip(names, bands):
+        mask += f"band {name} {' '.join(map(str, band)).lower()}\n"
     command = [os.environ["PROGRAM"], "-", "--bits", str(bits), "--max-taps", str(max_taps)]
     run = subprocess.run(command, input=mask, capture_output=True, text=True)
     assert run.returncode == (0 if passes else 1), run
 
-    verdict, margins, _, coefficients = run.stdout.split("\n\n")
+    verdict, margins, tightest, coefficients = run.stdout.split("\n\n")
     heading, numbers = coefficients.split("\n", 1)
     integers = [int(word) for word in numbers.split()]
     assert integers == integers[::-1] and len(integers) <= max_taps, run
     assert all(-(2 ** (bits - 1)) <= integer < 2 ** (bits - 1) for integer in integers), run
+    outcome = "PASS: the mask is met" if passes else "FAIL: the mask is not met"
+    assert verdict == f"{outcome} by {len(integers)} taps of {bits} bits", run
 
     scale = 2.0 ** int(re.search(r"2\^(-?\d+)", heading)[1])
-    measured = [margin([integer * scale for integer in integers], *band) for band in bands]
-    printed = [float(row.split()[5]) for row in margins.splitlines()[2:]]
-    assert len(printed) == len(measured), run
-    for (*_, ceiling), shown, found in zip(bands, printed, measured):
-        both_null = ceiling - min(shown, found) < NULL_GAIN
-        assert abs(shown - found) < 0.01 or both_null, (measured, run)
-    assert verdict.startswith("PASS") == (min(measured) >= 0) == passes, (measured, run)
+    taps = [integer * scale for integer in integers]
+    rows, readings = rows_of(margins), rows_of(tightest)
+    assert [row[0] for row in rows] == names, run
+    assert {reading[0] for reading in readings} == set(names), run
+    assert all(row[-1] == "ok" for row in rows) == passes, run
+    for band, (name, *row) in zip(bands, rows):
+        check_band(taps, band, row, [reading[1:] for reading in readings if reading[0] == name])
+        check_between_points(taps, band, row)
 
 
 check(LOWPASS, bits=12)
