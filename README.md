@@ -62,5 +62,6 @@ The integer search isn't exhaustive, so a shorter filter may exist, and FAIL doe
 
 - The gain's formula, in double precision, that the grid's steps are all equal, and their width at more extreme rates. Nothing is claimed between grid points.
 - That the exchange reaches the least ripple, by the alternation theorem on random masks.
-- The search for a length and for integers, which is never worse than plain rounding.
+- That the search for integers is never worse than plain rounding.
+- That the filter is short. At 24 bits it has exactly the least possible length on random Dolph-Chebyshev masks. At 12 bits or more, a random mask that's drawn around a known filter is met by one that's no longer. In shorter words only fixed masks are tested, and a known filter can be missed.
 - Reading the mask, choosing the tightest frequencies and printing. test/recheck.py judges the printed integers again by a separate calculation, and holds every printed margin, gain and frequency to its last place.

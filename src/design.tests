@@ -1,3 +1,7 @@
+import math { pi, tau }
+import random
+import ./filter { Filter }
+import ./mask { Band }
 import ./samples { lowpass, passband, random_mask, staircase, stopband }
 
 test "with bits to spare, rounding costs no taps" {
@@ -41,4 +45,113 @@ test "bisection finds the length that trying each in turn does" {
   mask = random_mask(u64(each(0..30)))
   lengths = List.filled_by(50, i => i + 1)
   expect shortest_unrounded(mask, 50) == lengths.first_where(length => fits_unrounded(mask, length))
+}
+
+type KnownLength = Int where 2 <= it <= 60
+type Depth = Int where 20 <= it <= 90
+
+// Dolph and Chebyshev showed that a filter of n + 1 taps, with a gain of 1 at 0 Hz, can stay under
+// 1 / cosh(n * acosh(1 / cos(pi * edge))) from an edge onward, and that none can stay lower.
+test "the filter is as short as theory allows" (length: KnownLength, depth: Depth) {
+  needed_order = F64(length) - 1.5
+  ratio = 10.0.pow(F64(depth) / 20.0)
+  edge = (1.0 / (ratio.acosh() / needed_order).cosh()).acos() / pi
+  mask = Mask(1.0, [passband(0.0, 0.0, 0.0, 1.0), stopband(edge, 0.5, -F64(depth))])
+
+  verdict = fit(mask, 24, each(length, 255)).verdict
+  expect verdict.passes() and verdict.filter.taps.size == length
+  expect not fit(mask, 24, length - 1).verdict.passes()
+}
+
+// A windowed filter, which owes nothing to the design. From 0 up, each cutoff turns it off or on.
+fn windowed_filter(cutoffs: [F64], ends_on: Bool, length: Length, bits: Bits) -> Filter {
+  half = List.filled_by((length + 1) / 2, i => {
+    distance = F64(i) + if length % 2 == 0 { 0.5 } else { 0.0 }
+    var tap = if ends_on and distance == 0.0 { 1.0 } else { 0.0 }
+    var sign = if ends_on { -1.0 } else { 1.0 }
+    for cutoff in reverse cutoffs {
+      tap += sign
+        * if distance == 0.0 {
+          2.0 * cutoff
+        } else {
+          (tau * cutoff * distance).sin() / (pi * distance)
+        }
+
+      sign = -sign
+    }
+
+    window = 0.6 + 0.4 * (tau * distance / F64(length)).cos()
+    (tap * window).ldexp(bits - 1).round().to_int() else panic("a tap is under 1")
+  })
+
+  expect half.all(tap => filter.fits_word(tap, bits))
+  Filter.mirrored(half, length, bits, bits - 1)
+}
+
+// A band that the filter meets, with 5% more room than it needs.
+fn band_around(known: Filter, from: F64, to: F64, is_on: Bool) -> Band {
+  gains = List.filled_by(501, i => known.gain(from + (to - from) * F64(i) / 500.0))
+  lowest = gains.min() else panic("there are gains")
+  highest = gains.max() else panic("there are gains")
+  if not is_on { return stopband(from, to, highest + 0.4) }
+  spare = 0.025 * (highest - lowest)
+  passband(from, to, lowest - spare, highest + spare)
+}
+
+// A lowpass, highpass, bandpass or bandstop mask, and an integer filter that meets it.
+fn solved_mask(seed: u64, bits: Bits) -> (Mask, Filter) {
+  var rng = random.new(seed)
+  cutoffs: List<F64> = if rng.below(2) == 0 {
+    [0.13 + 0.24 * rng.float()]
+  } else {
+    [0.12 + 0.03 * rng.float(), 0.35 + 0.03 * rng.float()]
+  }
+
+  length = 17 + rng.below(24)
+  ends_on = length % 2 == 1 and rng.below(3) > 0
+  known = windowed_filter(cutoffs, ends_on, length, bits)
+
+  slope = (0.6 + rng.float()) / F64(length)
+  edges = [-slope] + cutoffs + [0.5 + slope]
+  bands = List.filled_by(cutoffs.size + 1, i => {
+    is_on = ends_on == ((cutoffs.size - i) % 2 == 0)
+    band_around(known, edges[i] + slope, min(edges[i + 1] - slope, 0.5), is_on)
+  })
+
+  (Mask(1.0, bands), known)
+}
+
+fn expect_no_longer_than(known: Filter, mask: Mask) {
+  expect judge(mask, known).passes()
+  verdict = fit(mask, known.bits, 60).verdict
+  expect verdict.passes() and verdict.filter.taps.size <= known.taps.size
+}
+
+// The search isn't exhaustive, and in shorter words it does miss a known filter now and then.
+type RoomyBits = Bits where it >= 12
+
+test "a mask that a known filter meets is met by one that's no longer" (
+  seed: u64,
+  bits: RoomyBits,
+) {
+  (mask, known) = solved_mask(seed, bits)
+  expect_no_longer_than(known, mask)
+}
+
+test "a known filter is matched in a word of 8 bits too, on these masks" {
+  (mask, known) = solved_mask(u64(each(0..20)), 8)
+  expect_no_longer_than(known, mask)
+}
+
+test "a failure returns the attempt with the least ripple" {
+  (bits, max_length) = each((5, 40), (7, 38), (16, 19), (16, 20))
+  design = fit(lowpass(), bits, max_length)
+  first = design.unrounded_length else (max_length - 1)
+  attempts = List.filled_by(max_length - first + 1, i => {
+    corridor = Corridor(lowpass(), first + i)
+    rounding.search(corridor, remez.minimize_ripple(corridor).half, bits)
+  })
+
+  best = attempts.min_by(attempt => attempt.ripple) else panic("there are attempts")
+  expect not design.verdict.passes() and design.verdict.filter == best.filter.without_end_zeros()
 }
