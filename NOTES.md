@@ -18,6 +18,7 @@
 - A limit is from -200 to 200 dB, and a sample rate is at least 1e-300 Hz. Like the 53-bit word, these come from double precision.
 - The scale is the finest power of two at which the rounded design fits the word.
 - Odd and even lengths are both tried. Zeros at the filter's ends are dropped.
+- If a ceiling is over 6 dB above the mask's highest floor, each length is also designed with such ceilings lowered to that. The verdict is always on the mask as written.
 - On FAIL, the attempt with the least ripple is printed, and standard error says which option to raise.
 - A printed margin is rounded down to 0.0001 dB.
 - Up to three tightest frequencies are listed for each band, each from a different ripple. Two dips with under 0.000001 dB of rise between them count as one.

@@ -18,26 +18,39 @@ pub fn fit(mask: Mask, bits: Bits, max_length: Length) -> Design {
     == every band in mask.bands { meets(result.verdict.filter, band, mask.rate) }
   claim has_true_rows(result.verdict, mask)
 
-  unrounded_length = shortest_unrounded(mask, max_length)
+  var aims = aims_for(mask)
+  unrounded_length = aims.filter_map(aim => shortest_unrounded(aim.mask, max_length)).min()
   first = unrounded_length else max(max_length - 1, 1)
-  var closest: Rounded? = none, latest_by_parity: [Ideal?; 2] = [none, none]
+  var closest: Rounded? = none
   for length in first..=max_length {
-    corridor = Corridor(mask, length)
-    ideal = next_ideal(corridor, latest_by_parity[length % 2])
-    latest_by_parity[length % 2] = ideal
-    if closest is some(best) and ideal.ripple > max(best.ripple, 1.0) { continue }
+    for edit aim in aims {
+      corridor = Corridor(aim.mask, length)
+      ideal = next_ideal(corridor, aim.latest_by_parity[length % 2])
+      aim.latest_by_parity[length % 2] = ideal
+      if closest is some(best) and ideal.ripple > max(best.ripple, 1.0) { continue }
 
-    rounded = rounding.search(corridor, ideal.half, bits)
-    if rounded.ripple <= 1.0 {
-      verdict = judge(mask, rounded.filter.without_end_zeros())
-      if verdict.passes() { return Design { verdict, unrounded_length } }
+      rounded = rounding.search(corridor, ideal.half, bits)
+      if rounded.ripple <= 1.0 {
+        verdict = judge(mask, rounded.filter.without_end_zeros())
+        if verdict.passes() { return Design { verdict, unrounded_length } }
+      }
+
+      if not (closest is some(best) and best.ripple <= rounded.ripple) { closest = rounded }
     }
-
-    if not (closest is some(best) and best.ripple <= rounded.ripple) { closest = rounded }
   }
 
   best = closest else panic("the first length is always tried")
   Design { verdict: judge(mask, best.filter.without_end_zeros()), unrounded_length }
+}
+
+// A mask to design for, and the latest design for it at an even length and at an odd one.
+data Aim { mask: Mask, latest_by_parity: [Ideal?; 2] = [none, none] }
+
+// Under a ceiling far above every floor, the least ripple can take so much gain that the word has
+// no bits left for the tight bands. So each length is also tried with such ceilings lowered.
+fn aims_for(mask: Mask) -> List<Aim> {
+  capped = mask.capped()
+  if capped == mask { [Aim { mask }] } else { [Aim { mask }, Aim { mask: capped }] }
 }
 
 // Once the ripple is negligible, more taps only help the rounding, so they start at 0.

@@ -155,3 +155,36 @@ test "a failure returns the attempt with the least ripple" {
   best = attempts.min_by(attempt => attempt.ripple) else panic("there are attempts")
   expect not design.verdict.passes() and design.verdict.filter == best.filter.without_end_zeros()
 }
+
+test "a loose ceiling on a passband doesn't make an easy mask fail" {
+  mask = Mask(2.0, [passband(0.0, 0.3, -1.0, each(1.0, 60.0, 200.0)), stopband(0.6, 1.0, -40.0)])
+  verdict = fit(mask, 16, 30).verdict
+  expect verdict.passes() and verdict.filter.taps.size <= 10
+}
+
+test "a loose ceiling over all frequencies doesn't make an easy mask fail" {
+  bands: List<Band> = [passband(0.0, 0.1, -0.1, 0.1), stopband(0.2, 0.3, -60.0)]
+  known = fit(Mask(2.0, bands), 16, 60).verdict.filter
+  expect_no_longer_than(known, Mask(2.0, bands + [stopband(0.0, 1.0, 200.0)]))
+}
+
+type Loosening = keep | raise_ceiling | lower_floor | drop_stopband
+
+test "a known filter is still matched when its mask is loosened" (
+  seed: u64,
+  bits: RoomyBits,
+  changes: [Loosening; 3],
+) {
+  (mask, known) = solved_mask(seed, bits)
+  var bands = List<Band>()
+  for i, band in mask.bands {
+    match changes[i] {
+      :keep => bands.push(band)
+      :raise_ceiling => bands.push(Band { ..band, ceiling: 200.0 })
+      :lower_floor => bands.push(Band { ..band, floor: band.floor.map(floor => floor - 60.0) })
+      :drop_stopband => if band.floor is not none { bands.push(band) }
+    }
+  }
+
+  expect_no_longer_than(known, Mask(mask.rate, bands))
+}

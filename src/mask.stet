@@ -67,3 +67,16 @@ pub fn Mask.new(rate: Rate, take bands: List<Band>) -> Mask {
   if bands.all(band => band.floor is none) { fail Refusal.no_floor }
   Mask { rate, bands }
 }
+
+// The same mask, with no ceiling more than 6 dB above its highest floor.
+pub fn Mask.capped(self) -> Mask {
+  highest = @bands.filter_map(band => band.floor).max() else panic("a mask has a floor")
+  cap = highest + 6.0
+  prove every band in @bands {
+    if band.floor is some(floor) { floor <= highest and floor < cap }
+  }
+
+  Mask { rate: @rate, bands: @bands.map(band => band.capped_at(cap)) }
+}
+
+fn Band.capped_at(self, cap: F64) -> Band { Band { ..self, ceiling: min(@ceiling, cap) } }

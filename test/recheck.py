@@ -15,6 +15,7 @@ SHARP = [(0, 300, -0.05, 0.05), (327, 1000, None, -80)]
 DEEP = [(0, 200, -0.001, 0.001), (500, 1000, None, -200)]
 LOUD_HIGHPASS = [(0, 400, None, 20), (500, 1000, 59, 61)]
 NOTCH = [(0, 400, -1, 1), (500, 500, None, -50), (600, 1000, -1, 1)]
+LOOSE = [(0, 300, -1, 200), (600, 1000, None, -40)]
 STAIRCASE = [(0, 1000, None, 0), (0, 100, None, -50), (100, 200, None, -20), (300, 600, -1, 0)]
 
 
@@ -135,4 +136,5 @@ check(SHARP, bits=24)
 check(DEEP, bits=53)
 check(LOUD_HIGHPASS, bits=10)
 check(NOTCH, bits=8)
+check(LOOSE, bits=16)
 check(STAIRCASE, bits=16)
