@@ -55,6 +55,7 @@ The integer search isn't exhaustive, so a shorter filter may exist, and FAIL doe
 - A grid runs from one edge of its band to the other, and never leaves it. At sample rates from 1e-20 to 1e20 Hz, no step is wider than 1/1024 of the band, or than the rate divided by 256 times the taps, give or take 1e-13 of the rate for rounding.
 - The verdict has a row for each of the mask's bands, in order. A row is ok just when the filter meets that band, and its margin is that band's worst on the grid.
 - Each of a row's one to three tightest frequencies is on the grid, with the gain and margin that are computed there. The first has the band's margin.
+- From the length that it found to fit before rounding, the search skips none, and it fails only after trying `--max-taps`. If any length's integers are within the design's limits and pass, they're the ones returned. That good integers are found is only tested.
 - A mask is refused if, at any frequency, one band's lowest gain reaches any band's highest. The design can only be given a mask that wasn't refused. Bands that agree are accepted, as long as they end by half the sample rate and one has a lowest gain.
 - The command designs for the mask and options that it read, and prints the report of that design. It exits with 0 only for a pass, with 1 only for a failure, and with 2 just when no design was tried.
 

@@ -18,18 +18,29 @@ pub fn fit(mask: Mask, bits: Bits, max_length: Length) -> Design {
     == every band in mask.bands { meets(result.verdict.filter, band, mask.rate) }
   claim has_true_rows(result.verdict, mask)
 
+  // From the length that fits before rounding, none is skipped, and it doesn't give up early.
+  spec shortest = result.unrounded_length else max_length
+  spec longest = if result.verdict.passes() { result.verdict.filter.taps.size } else { max_length }
+  claim every length in shortest..=longest { was_tried(length) }
+
+  // No attempt that succeeds is passed over.
+  claim every Aim.attempt returned attempt {
+    if attempt is some(rounded) and is_success(rounded, mask) {
+      result.verdict.passes() and result.verdict.filter == rounded.filter.without_end_zeros()
+    }
+  }
+
   var aims = aims_for(mask)
   unrounded_length = aims.filter_map(aim => shortest_unrounded(aim.mask, max_length)).min()
   first = unrounded_length else max(max_length - 1, 1)
   var closest: Rounded? = none
   for length in first..=max_length {
-    for edit aim in aims {
-      corridor = Corridor(aim.mask, length)
-      ideal = next_ideal(corridor, aim.latest_by_parity[length % 2])
-      aim.latest_by_parity[length % 2] = ideal
-      if closest is some(best) and ideal.ripple > max(best.ripple, 1.0) { continue }
+    invariant aims.size > 0 and has_tried_in_vain(mask, first, length)
 
-      rounded = rounding.search(corridor, ideal.half, bits)
+    for i, edit aim in aims {
+      invariant has_tried_in_vain(mask, first, length) and (i == 0 or was_tried(length))
+
+      rounded = aim.attempt(length, bits, closest?.ripple) else continue
       if rounded.ripple <= 1.0 {
         verdict = judge(mask, rounded.filter.without_end_zeros())
         if verdict.passes() { return Design { verdict, unrounded_length } }
@@ -43,6 +54,21 @@ pub fn fit(mask: Mask, bits: Bits, max_length: Length) -> Design {
   Design { verdict: judge(mask, best.filter.without_end_zeros()), unrounded_length }
 }
 
+spec fn was_tried(length: Int) -> Bool {
+  any Aim.attempt(_, tried, _, _) returned _ { tried == length }
+}
+
+spec fn is_success(rounded: Rounded, mask: Mask) -> Bool {
+  rounded.ripple <= 1.0 and judge(mask, rounded.filter.without_end_zeros()).passes()
+}
+
+spec fn has_tried_in_vain(mask: Mask, from: Int, until: Int) -> Bool {
+  (every length in from..until { was_tried(length) })
+    and every Aim.attempt returned attempt {
+      not (attempt is some(rounded) and is_success(rounded, mask))
+    }
+}
+
 // A mask to design for, and the latest design for it at an even length and at an odd one.
 data Aim { mask: Mask, latest_by_parity: [Ideal?; 2] = [none, none] }
 
@@ -51,6 +77,22 @@ data Aim { mask: Mask, latest_by_parity: [Ideal?; 2] = [none, none] }
 fn aims_for(mask: Mask) -> List<Aim> {
   capped = mask.capped()
   if capped == mask { [Aim { mask }] } else { [Aim { mask }, Aim { mask: capped }] }
+}
+
+// Designs and rounds one length. Rounding is slow, so it's skipped if it can neither fit nor be the
+// closest.
+fn Aim.attempt(edit self, length: Length, bits: Bits, closest_ripple: F64?) -> Rounded? {
+  claim if result is some(rounded) {
+    rounded.filter.bits == bits and rounded.filter.taps.size == length
+  } else {
+    last next_ideal returned ideal and ideal.ripple > 1.0
+  }
+
+  corridor = Corridor(@mask, length)
+  ideal = next_ideal(corridor, @latest_by_parity[length % 2])
+  @latest_by_parity[length % 2] = ideal
+  if closest_ripple is some(closest) and ideal.ripple > max(closest, 1.0) { return none }
+  rounding.search(corridor, ideal.half, bits)
 }
 
 // Once the ripple is negligible, more taps only help the rounding, so they start at 0.
@@ -64,14 +106,28 @@ fn next_ideal(corridor: Corridor, two_shorter: Ideal?) -> Ideal {
 
 // Grows by a quarter at a time, and then bisects.
 fn shortest_unrounded(mask: Mask, max_length: Length) -> Length? {
+  claim if result is some(length) {
+    length <= max_length
+      and fits_within(mask, length)
+      and (length == 1 or not fits_within(mask, length - 1))
+  } else {
+    not fits_within(mask, max_length)
+  }
+
   var too_short = 0, enough: Length = 1
   while not fits_within(mask, enough) {
+    invariant 0 <= too_short < enough <= max_length
+    invariant too_short == 0 or not fits_within(mask, too_short)
+
     if enough == max_length { return none }
     too_short = enough
     enough = min(enough + enough / 4 + 2, max_length)
   }
 
   while enough - too_short > 1 {
+    invariant 0 <= too_short < enough <= max_length and fits_within(mask, enough)
+    invariant too_short == 0 or not fits_within(mask, too_short)
+
     middle = (too_short + enough) / 2
     if fits_within(mask, middle) { enough = middle } else { too_short = middle }
   }
