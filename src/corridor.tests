@@ -1,5 +1,5 @@
 import ./filter { Filter }
-import ./samples { lowpass, staircase }
+import ./samples { lowpass, random_mask, staircase }
 
 test "where bands overlap or touch, the tightest limits apply" {
   expect limits_over(staircase(), 15.0, 15.0).low.is_near(0.98855, 1e-5)
@@ -24,5 +24,25 @@ test "the response agrees with the published filter's gain" (half: [i8; 4]) {
   response = corridor.response(half.map(tap => F64(tap)))
   for i, point in corridor.points {
     expect response[i].abs().is_near(amplitude_of(filter.gain(point.frequency)), 1e-9)
+  }
+}
+
+// The exchange's tests measure ripple by the corridor, so they rely on this one.
+test "the corridor has just the room that the mask leaves" (seed: u64) {
+  mask = random_mask(seed)
+  highest = mask.bands.map(band => band.ceiling).max() else panic("a mask has a band")
+  for point in Corridor(mask, 9).points {
+    hertz = point.frequency * mask.rate
+    bands = mask.bands.filter(band => band.from - 1e-12 <= hertz <= band.to + 1e-12)
+    ceiling = bands.map(band => F64(band.ceiling)).min() else (highest + 20.0 * 2.0.log10())
+    expect (20.0 * point.limits.high.log10()).is_near(ceiling, 1e-9)
+    if bands.filter_map(band => band.floor).max() is some(floor) {
+      expect (20.0 * point.limits.low.log10()).is_near(floor, 1e-9)
+    } else {
+      expect point.limits.low == -point.limits.high
+    }
+
+    expect point.ripple(point.limits.low) == 1.0 and point.ripple(point.limits.high) == 1.0
+    expect point.ripple((point.limits.low + point.limits.high) / 2.0) <= 0.0
   }
 }

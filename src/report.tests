@@ -5,6 +5,14 @@ expect margin_text(0.12349) == "0.1234"
 expect margin_text(-1e-15) == "-0.0001"
 expect margin_text(F64.infinity()) == "Infinity"
 
+test "a printed margin keeps its sign, and is under one place low but never high" (
+  millionths: i32,
+) {
+  margin = (F64(millionths) + 0.5) / 1e6
+  shown = margin_text(margin).to_float() else panic("a margin prints as a number")
+  expect margin - 1e-4 < shown <= margin and (shown < 0.0) == (margin < 0.0)
+}
+
 test "a report names the band that fails" {
   mask = Mask(12000.0, [passband(0.0, 2000.0, -3.0, 1.0), stopband(4000.0, 6000.0, -20.0)])
   expect describe(verdict.judge(mask, Filter.mirrored([2, 1], 3, 4, 2)), mask.rate) == """

@@ -6,6 +6,12 @@ expect largest_shift([0.499], 8) == 7  // At 8 it would round up to 128.
 expect largest_shift([-0.5], 8) == 8
 expect largest_shift([1000.0], 8) == -3
 
+test "at any finer scale, a tap would overflow the word" (others: [i16; 3], bits: Bits) {
+  ideal = others.map(tap => F64(tap) / 1000.0) + [1e-4]
+  finer = 2.0.powi(largest_shift(ideal, bits) + 1)
+  expect ideal.any(tap => not fits_word(nearest_int(tap * finer), bits))
+}
+
 fn plainly_rounded_ripple(corridor: Corridor, ideal: [F64], bits: Bits) -> F64 {
   unit = 2.0.powi(-largest_shift(ideal, bits))
   corridor.worst_ripple(corridor.response(ideal.map(tap => (tap / unit).round() * unit)))
