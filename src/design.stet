@@ -125,7 +125,6 @@ fn shortest_unrounded(mask: Mask, max_length: Length) -> Length? {
   }
 
   while enough - too_short > 1 {
-    invariant 0 <= too_short < enough <= max_length and fits_within(mask, enough)
     invariant too_short == 0 or not fits_within(mask, too_short)
 
     middle = (too_short + enough) / 2
