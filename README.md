@@ -46,23 +46,26 @@ A margin is the distance to the band's nearer limit, and is negative outside it.
 
 It exits with 0 for PASS, 1 for FAIL, 2 if the mask or an option is refused, and 3 if the output couldn't be written.
 
-The integer search isn't exhaustive, so a shorter filter may exist, and FAIL doesn't show that the mask is impossible. A fit of 150 taps takes under a second, and one of 1,000 about a minute. If the word is too small, trying every length up to 255 takes about ten seconds.
+The integer search isn't exhaustive, so a shorter filter may exist, and FAIL doesn't show that the mask is impossible. A fit of 150 taps takes under a second, and one of 1,000 about a minute. If the word is too small, trying every length up to 255 takes about ten seconds. A mask with a ceiling over 6 dB above all its floors is designed twice at each length, which can double the time.
 
 ## What's proved
+
+The proofs cover every run that finishes. They don't rule out a panic in the numerical code, and they stop before the verdict is turned into text.
 
 - The filter that is judged is exactly symmetric and no longer than `--max-taps`, and every coefficient fits `--bits`.
 - It passes just when its computed gain is within every band's limits at every frequency of that band's grid.
 - A grid runs from one edge of its band to the other, and never leaves it. At sample rates from 1e-20 to 1e20 Hz, no step is wider than 1/1024 of the band, or than the rate divided by 256 times the taps, give or take 1e-13 of the rate for rounding.
 - The verdict has a row for each of the mask's bands, in order. A row is ok just when the filter meets that band, and its margin is that band's worst on the grid.
-- Each of a row's one to three tightest frequencies is on the grid, with the gain and margin that are computed there. The first has the band's margin.
-- From the length that it found to fit before rounding, the search skips none, and it fails only after trying `--max-taps`. If any length's integers are within the design's limits and pass, they're the ones returned. That good integers are found is only tested.
+- Each of a row's one to three tightest frequencies is on the grid, with the gain and margin that are computed there. The first has the band's margin, unless that is NaN.
+- From the length that it found to fit before rounding, the search skips none, and it fails only after trying `--max-taps`. If the integers that it found at some length pass, and their ripple as the design measures it is within the limits, they're the ones returned. That it starts at the right length and finds good integers is only tested.
 - A mask is refused if, at any frequency, one band's lowest gain reaches any band's highest. The design can only be given a mask that wasn't refused. Bands that agree are accepted, as long as they end by half the sample rate and one has a lowest gain.
-- The command designs for the mask and options that it read, and prints the report of that design. It exits with 0 only for a pass, with 1 only for a failure, and with 2 just when no design was tried.
+- The command designs for the mask and options that it read, and prints the report of that design. Apart from `--help`, it exits with 0 only for a pass, with 1 only for a failure, and with 2 just when no design was tried.
 
 ## What's only tested
 
-- The gain's formula, in double precision, that the grid's steps are all equal, and their width at more extreme rates. Nothing is claimed between grid points.
+- The gain's formula, in double precision. Nothing is claimed between grid points.
+- That the grid's steps are all equal, and their width at more extreme rates.
 - That the exchange reaches the least ripple, by the alternation theorem on random masks.
 - That the search for integers is never worse than plain rounding.
-- That the filter is short. At 24 bits it has exactly the least possible length on random Dolph-Chebyshev masks. At 12 bits or more, a random mask that's drawn around a known filter is met by one that's no longer. In shorter words only fixed masks are tested, and a known filter can be missed.
-- Reading the mask, choosing the tightest frequencies and printing. test/recheck.py judges the printed integers again by a separate calculation, and holds every printed margin, gain and frequency to its last place.
+- That the filter is short. At 24 bits it has exactly the least possible length on random Dolph-Chebyshev masks. At 12 bits or more, a random mask that's drawn around a known filter is met by one that's no longer, even after its limits are loosened. In shorter words only fixed masks are tested, and a known filter can be missed.
+- Reading the mask, choosing the second and third tightest frequencies, and printing. test/recheck.py judges the printed integers again by a separate calculation, and holds every printed margin, gain and frequency to its last place.
