@@ -188,3 +188,14 @@ test "a known filter is still matched when its mask is loosened" (
 
   expect_no_longer_than(known, Mask(mask.rate, bands))
 }
+
+test "a ceiling over a flat passband and its slopes doesn't make a long word fail" {
+  mask = Mask(2.0, [
+    passband(0.0, 0.189, -0.01, 0.01),
+    stopband(0.41, 0.649, -36.0),
+    passband(0.691, 0.983, -0.01, 0.01),
+    stopband(0.0, 1.0, 0.01),
+  ])
+
+  expect fit(mask, each(24, 53), 120).verdict.passes()
+}
