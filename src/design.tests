@@ -10,6 +10,28 @@ test "with bits to spare, rounding costs no taps" {
   expect design.unrounded_length == design.verdict.filter.taps.size
 }
 
+// A flat passband with a steep slope on one side and a slow one on the other, where the gain is
+// free to swing right up to a ceiling that spans every band.
+fn tightly_covered_mask(seed: u64) -> Mask {
+  var rng = random.new(seed)
+  flatness = 10.0.pow(-1.0 - 3.0 * rng.float())
+  from = 0.5 + 0.1 * rng.float()
+  to = from + 0.1 * rng.float()
+  Mask(2.0, [
+    stopband(0.0, 0.1 * rng.float(), -20.0 - 30.0 * rng.float()),
+    passband(from, to, -flatness, flatness),
+    stopband(to + 0.15 + 0.1 * rng.float(), 1.0, -20.0 - 30.0 * rng.float()),
+    stopband(0.0, 1.0, flatness),
+  ])
+}
+
+// The design and the verdict look at different frequencies. If they disagree, the editor is told
+// to raise --bits when no word is long enough.
+test "a length that's said to fit before rounding passes in the longest word" (seed: u64) {
+  design = fit(tightly_covered_mask(seed), 53, 70)
+  expect design.verdict.passes() and design.unrounded_length == design.verdict.filter.taps.size
+}
+
 test "a short word is made up for with more taps" {
   design = fit(lowpass(), 12, 60)
   expect design.verdict.passes()
