@@ -17,6 +17,7 @@
 ## Other rules
 - A limit is from -200 to 200 dB, and a sample rate is at least 1e-300 Hz. Like the 53-bit word, these come from double precision.
 - The scale is the finest power of two at which the rounded design fits the word.
+- A length counts as fitting before rounding only if the crests between the design's own points fit too. They may take a tenth of the room that's left for rounding.
 - Odd and even lengths are both tried. Zeros at the filter's ends are dropped.
 - If a ceiling is over 6 dB above the mask's highest floor, each length is also designed with such ceilings lowered to that. The verdict is always on the mask as written.
 - On FAIL, the attempt with the least ripple is printed, and standard error says which option to raise.

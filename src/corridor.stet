@@ -43,17 +43,21 @@ pub type Corridor {
   pub readonly length: Length,
   pub readonly points: List<Point>,
   pub readonly waves: List<List<F64>>,
+  mask: Mask,
+  added: List<F64>,  // the frequencies of points beyond the usual ones
 }
 
-pub fn Corridor.new(mask: Mask, length: Length) -> Corridor {
-  points = grid(mask, length)
+pub fn Corridor.new(mask: Mask, length: Length, added: [F64] = []) -> Corridor {
+  claim result.length == length
+
+  points = grid(mask, length, added)
   waves = List.filled_by((length + 1) / 2, pair => {
     distance = F64(pair) + if length % 2 == 0 { 0.5 } else { 0.0 }
     tap_count = if distance == 0.0 { 1.0 } else { 2.0 }
     points.map(point => tap_count * (tau * point.frequency * distance).cos())
   })
 
-  Corridor { length, points, waves }
+  Corridor { length, points, waves, mask, added }
 }
 
 // The amplitude at each point, of the filter whose taps from the middle outward are `half`.
@@ -73,8 +77,30 @@ pub fn Corridor.worst_ripple(self, response: [F64]) -> F64 {
   worst
 }
 
-// Every band's edges, and the points between them.
-fn grid(mask: Mask, length: Length) -> List<Point> {
+// The same corridor, with a point on each crest and trough of this filter. Where the amplitude
+// swings far but has little room, as under a ceiling that spans a passband and its slopes, a crest
+// between two points can be over the limit though both are well under it.
+pub fn Corridor.with_crests_of(self, half: [F64]) -> Corridor {
+  claim result.length == @length
+
+  response = @response(half)
+  var added = @added
+  for i in 1..@points.size - 1 {
+    (rise, fall) = (response[i] - response[i - 1], response[i] - response[i + 1])
+    if rise * fall <= 0.0 { continue }
+
+    // The top of the parabola through this point and its neighbors.
+    middle = @points[i].frequency
+    (before, after) = (middle - @points[i - 1].frequency, @points[i + 1].frequency - middle)
+    lean = rise * after.powi(2) - fall * before.powi(2)
+    added.push(middle + lean / (2.0 * (rise * after + fall * before)))
+  }
+
+  Corridor(@mask, @length, added)
+}
+
+// Every band's edges, and the points between them, including any that were added.
+fn grid(mask: Mask, length: Length, added: [F64]) -> List<Point> {
   var edges: List<F64> = [0.0, mask.rate / 2.0]
   for band in mask.bands { edges.extend([band.from, band.to]) }
   edges.sort_by(edge => edge)
@@ -84,7 +110,8 @@ fn grid(mask: Mask, length: Length) -> List<Point> {
   for i in 1..edges.size {
     left = edge_point(mask, edges[i - 1])
     right = edge_point(mask, edges[i])
-    points.append(points_between(left, right, limits_over(mask, edges[i - 1], edges[i]), length))
+    limits = limits_over(mask, edges[i - 1], edges[i])
+    points.append(points_between(left, right, limits, length, added))
     points.push(right)
   }
 
@@ -97,7 +124,13 @@ fn edge_point(mask: Mask, edge: F64) -> Point {
   Point { frequency: edge / mask.rate, limits, target }
 }
 
-fn points_between(left: Point, right: Point, limits: Span, length: Length) -> List<Point> {
+fn points_between(
+  left: Point,
+  right: Point,
+  limits: Span,
+  length: Length,
+  added: [F64],
+) -> List<Point> {
   // The target reaches to those of both edges. If it jumped where two bands meet, no filter could
   // follow it, and the ripple would stay near 1 at any length.
   target = Span {
@@ -108,11 +141,15 @@ fn points_between(left: Point, right: Point, limits: Span, length: Length) -> Li
   width = right.frequency - left.frequency
   wanted = (2.0 * width * F64(steps_per_tap) * F64(length)).ceil()
   steps = max(wanted.to_int() else panic("a width is under 1"), min_steps_between_edges)
-  List.filled_by(steps - 1, i => {
+  var frequencies = List.filled_by(steps - 1, i => {
     // Ripples narrow toward a band's edges, so the points do too.
     fraction = (1.0 - (pi * F64(i + 1) / F64(steps)).cos()) / 2.0
-    Point { frequency: left.frequency + width * fraction, limits, target }
+    left.frequency + width * fraction
   })
+
+  frequencies.append(added.filter(frequency => left.frequency < frequency < right.frequency))
+  frequencies.sort_by(frequency => frequency)
+  frequencies.map(frequency => Point { frequency, limits, target })
 }
 
 // The amplitudes that are allowed by every band that covers all of this range.

@@ -27,6 +27,17 @@ test "the response agrees with the published filter's gain" (half: [i8; 4]) {
   }
 }
 
+test "crests between the points are found" (half: [i8; 6]) {
+  corridor = Corridor(lowpass(), each(11, 12))
+  filter = Filter.mirrored(half.map(tap => Int(tap)), corridor.length, 8, 0)
+  taps = half.map(tap => F64(tap))
+  sizes = corridor.with_crests_of(taps).response(taps).map(amplitude => amplitude.abs())
+  highest = sizes.max() else panic("there are points")
+  expect every step in 0..=2000 {
+    amplitude_of(filter.gain(F64(step) / 4000.0)) <= highest * (1.0 + 1e-7)
+  }
+}
+
 // The exchange's tests measure ripple by the corridor, so they rely on this one.
 test "the corridor has just the room that the mask leaves" (seed: u64) {
   mask = random_mask(seed)

@@ -88,20 +88,22 @@ fn Aim.attempt(edit self, length: Length, bits: Bits, closest_ripple: F64?) -> R
     last next_ideal returned ideal and ideal.ripple > 1.0
   }
 
-  corridor = Corridor(@mask, length)
-  ideal = next_ideal(corridor, @latest_by_parity[length % 2])
+  var corridor = Corridor(@mask, length)
+  ideal = next_ideal(edit corridor, @latest_by_parity[length % 2])
   @latest_by_parity[length % 2] = ideal
   if closest_ripple is some(closest) and ideal.ripple > max(closest, 1.0) { return none }
   rounding.search(corridor, ideal.half, bits)
 }
 
 // Once the ripple is negligible, more taps only help the rounding, so they start at 0.
-fn next_ideal(corridor: Corridor, two_shorter: Ideal?) -> Ideal {
+fn next_ideal(edit corridor: Corridor, two_shorter: Ideal?) -> Ideal {
+  claim corridor.length == old corridor.length
+
   if two_shorter is some(ideal) and ideal.ripple <= remez.negligible_ripple {
     return Ideal { half: ideal.half + [0.0], ripple: ideal.ripple }
   }
 
-  remez.minimize_ripple(corridor)
+  remez.minimize_true_ripple(edit corridor)
 }
 
 // Grows by a quarter at a time, and then bisects.
@@ -140,5 +142,6 @@ fn fits_within(mask: Mask, length: Length) -> Bool {
 }
 
 fn fits_unrounded(mask: Mask, length: Length) -> Bool {
-  remez.minimize_ripple(Corridor(mask, length)).ripple <= 1.0
+  var corridor = Corridor(mask, length)
+  remez.minimize_true_ripple(edit corridor).ripple <= 1.0
 }

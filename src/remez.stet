@@ -16,11 +16,32 @@ const tolerance = 1e-7
 const start_offsets = [0.5, 0.25, 0.75, 0.0]
 const max_rounds = 200
 
+// Crests between a corridor's points may take this share of the room that's left for rounding.
+const hidden_share = 0.1
+const max_refinements = 20
+
 // `half` runs from the middle of the filter to its end.
 pub data Ideal { half: List<F64>, ripple: F64 }
 
 type Side = above | below
 data Peak { index: Int, side: Side, ripple: F64 }
+
+// The least ripple, on a corridor that gains points until they hide no crest that matters.
+pub fn minimize_true_ripple(edit corridor: Corridor) -> Ideal {
+  claim corridor.length == old corridor.length
+
+  var ideal = minimize_ripple(corridor)
+  for _ in 0..max_refinements {
+    if ideal.ripple > 1.0 { break }
+    finer = corridor.with_crests_of(ideal.half)
+    hidden = finer.worst_ripple(finer.response(ideal.half)) - ideal.ripple
+    if hidden <= hidden_share * (1.0 - ideal.ripple) { break }
+    corridor = finer
+    ideal = minimize_ripple(corridor)
+  }
+
+  ideal
+}
 
 // If no exchange settles, this returns the best filter that one of them came across.
 pub fn minimize_ripple(corridor: Corridor) -> Ideal {
