@@ -1,4 +1,4 @@
-import ./mask { Mask }
+import ./mask { Band, Mask }
 import ./samples { passband, stopband }
 
 expect margin_text(0.12349) == "0.1234"
@@ -34,3 +34,11 @@ test "a report names the band that fails" {
 
     """
 }
+
+fn tightest_frequencies(band: Band, rate: Rate) -> List<Text> {
+  mask = Mask(rate, [band])
+  table_text = tightest_table(verdict.judge(mask, Filter.mirrored([2, 1], 3, 4, 2)).bands, rate)
+  table_text.lines()[1..].map(line => "{line.words().list()[1]}")
+}
+
+expect tightest_frequencies(passband(59.96, 59.97, -1.0, 2.0), 48000.0) == ["59.97"]
