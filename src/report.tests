@@ -42,3 +42,17 @@ fn tightest_frequencies(band: Band, rate: Rate) -> List<Text> {
 }
 
 expect tightest_frequencies(passband(59.96, 59.97, -1.0, 2.0), 48000.0) == ["59.97"]
+
+test "at any rate, a tightest frequency is printed inside its band, and near its true place" (
+  a: u32,
+  b: u32,
+) {
+  rate = each(1e-300, 1.0, 48000.0, 2.4e9)
+  (from, to) = (F64(min(a, b)).ldexp(-33) * rate, F64(max(a, b)).ldexp(-33) * rate)
+  band = passband(from, to, -1.0, 2.0)
+  result = verdict.judge(Mask(rate, [band]), Filter.mirrored([2, 1], 3, 4, 2)).bands[0]
+  for i, text in tightest_frequencies(band, rate) {
+    shown = text.to_float() else panic("a frequency prints as a number")
+    expect from <= shown <= to and (shown - result.tightest[i].frequency).abs() <= 1e-5 * rate
+  }
+}
