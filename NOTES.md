@@ -23,4 +23,5 @@
 - On FAIL, the attempt with the least ripple is printed, and standard error says which option to raise.
 - A printed margin is rounded down to 0.0001 dB.
 - Up to three tightest frequencies are listed for each band, each from a different ripple. Two dips with under 0.000001 dB of rise between them count as one.
+- A tightest frequency is printed to six digits of the sample rate, or in full if that would put it outside its band.
 - The gain at an exact null prints as -Infinity, or as rounding noise some 300 dB below the passband.
