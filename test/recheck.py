@@ -13,6 +13,13 @@ NULL_GAIN = -300  # An exact null is measured as rounding noise, somewhere below
 LOWPASS = [(0, 300, -0.1, 0.1), (500, 1000, None, -60)]
 SHARP = [(0, 300, -0.05, 0.05), (327, 1000, None, -80)]
 DEEP = [(0, 200, -0.001, 0.001), (500, 1000, None, -200)]
+LONG_AND_DEEP = [
+    (0, 77, None, -120),
+    (229, 325, 5, 7),
+    (410, 422, None, -140),
+    (795, 853, 5.75, 6.25),
+    (902, 1000, None, -200),
+]
 LOUD_HIGHPASS = [(0, 400, None, 20), (500, 1000, 59, 61)]
 NOTCH = [(0, 400, -1, 1), (500, 500, None, -50), (600, 1000, -1, 1)]
 LOOSE = [(0, 300, -1, 200), (600, 1000, None, -40)]
@@ -134,6 +141,7 @@ check(LOWPASS, bits=16, max_taps=20, passes=False)
 check(LOWPASS, bits=5, max_taps=60, passes=False)
 check(SHARP, bits=24)
 check(DEEP, bits=53)
+check(LONG_AND_DEEP, bits=53)
 check(LOUD_HIGHPASS, bits=10)
 check(NOTCH, bits=8)
 check(LOOSE, bits=16)
