@@ -1,10 +1,11 @@
+import random
 import ./mask { Mask }
 import ./samples { lowpass, passband, random_mask, staircase, stopband }
 
 // By the alternation theorem, no filter of the same length has less ripple than this one reaches on
 // alternate sides, at one more point than it has free coefficients.
-fn is_optimal(corridor: Corridor, ideal: Ideal) -> Bool {
-  nearly = ideal.ripple * (1.0 - 1e-5) - 1e-5
+fn is_optimal(corridor: Corridor, ideal: Ideal, slack: F64 = 1e-5) -> Bool {
+  nearly = ideal.ripple * (1.0 - 1e-5) - slack
   var sides = List<Side>()
   for i, amplitude in corridor.response(ideal.half) {
     if corridor.points[i].ripple(amplitude) > ideal.ripple { return false }
@@ -40,6 +41,22 @@ type ShortLength = Int where 1 <= it <= 40
 test "any mask gets the least ripple" (seed: u64, length: ShortLength) {
   corridor = Corridor(random_mask(seed), length)
   expect is_optimal(corridor, minimize_ripple(corridor))
+}
+
+type Depth = Int where 100 <= it <= 200
+type MiddleLength = Int where 40 <= it <= 70
+
+// This far down, double precision can only tell the ripple to a thousandth of the room each way.
+test "a stopband of any depth gets the least ripple" (
+  seed: u64,
+  depth: Depth,
+  length: MiddleLength,
+) {
+  var rng = random.new(seed)
+  (pass_edge, stop_edge) = (0.3 * rng.float(), 0.6 + 0.3 * rng.float())
+  mask = Mask(2.0, [passband(0.0, pass_edge, -0.1, 0.1), stopband(stop_edge, 1.0, -F64(depth))])
+  corridor = Corridor(mask, length)
+  expect is_optimal(corridor, minimize_ripple(corridor), slack: 2e-3)
 }
 
 // In turn: noise taken for peaks, a first start that stalls, and two levels that stay below 0.
