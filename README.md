@@ -65,7 +65,7 @@ The proofs cover every run that finishes. They don't rule out a panic in the num
 
 - The gain's formula, in double precision. Nothing is claimed between grid points.
 - That the grid's steps are all equal, and their width at more extreme rates.
-- That the exchange reaches the least ripple, by the alternation theorem on random masks.
+- That the exchange reaches the least ripple, by the alternation theorem on random masks, with stopbands down to -200 dB and up to 70 taps.
 - That a length which fits before rounding passes in a 53-bit word, on random masks with a tight ceiling over all their bands.
 - That the search for integers is never worse than plain rounding.
 - That the filter is short. At 24 bits it has exactly the least possible length on random Dolph-Chebyshev masks. At 12 bits or more, a random mask that's drawn around a known filter is met by one that's no longer, even after its limits are loosened. In shorter words only fixed masks are tested, and a known filter can be missed.

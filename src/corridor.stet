@@ -60,6 +60,8 @@ pub fn Corridor.new(mask: Mask, length: Length, added: [F64] = []) -> Corridor {
   Corridor { length, points, waves, mask, added }
 }
 
+pub fn Corridor.at_length(self, length: Length) -> Corridor { Corridor(@mask, length, @added) }
+
 // The amplitude at each point, of the filter whose taps from the middle outward are `half`.
 pub fn Corridor.response(self, half: [F64]) -> List<F64> {
   require half.size == @waves.size

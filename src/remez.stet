@@ -9,8 +9,11 @@ import ./linear
 // This leaves 99.9% of the mask's room, and far below it the level is lost in rounding.
 pub const negligible_ripple = 1e-3
 
-// Ripples that differ by less are taken as equal, so that noise doesn't count as peaks.
+// Ripples that differ by less are taken as equal.
 const tolerance = 1e-7
+
+// Rounding can move an amplitude by this share of the sum of the taps' sizes.
+const relative_noise = 1e-14
 
 // About one exchange in 3,000 crowds its points together and stalls. Another start gets past that.
 const start_offsets = [0.5, 0.25, 0.75, 0.0]
@@ -43,15 +46,31 @@ pub fn minimize_true_ripple(edit corridor: Corridor) -> Ideal {
   ideal
 }
 
-// If no exchange settles, this returns the best filter that one of them came across.
+// If no exchange settles, this returns the best filter that it came across, or a shorter one.
 pub fn minimize_ripple(corridor: Corridor) -> Ideal {
-  silence = List.filled(corridor.waves.size, 0.0)
-  var best = Ideal { half: silence, ripple: corridor.worst_ripple(corridor.response(silence)) }
+  (best, has_settled) = try_each_start(corridor)
+  if has_settled { return best }
+
+  // With more taps than the mask needs, the level can be lost in rounding from every start.
+  (shorter, _) = try_each_start(corridor.at_length(corridor.length - 2 * (corridor.length / 10)))
+  fallback = padded(corridor, shorter.half)
+  if fallback.ripple < best.ripple { fallback } else { best }
+}
+
+// The best filter that an exchange came across, and whether one settled.
+fn try_each_start(corridor: Corridor) -> (Ideal, Bool) {
+  var best = padded(corridor, [])
   for offset in start_offsets {
-    if exchange(corridor, spread_evenly(corridor, offset), edit best) { break }
+    if exchange(corridor, spread_evenly(corridor, offset), edit best) { return (best, true) }
   }
 
-  best
+  (best, false)
+}
+
+// A shorter filter, with zeros added at its ends.
+fn padded(corridor: Corridor, shorter: [F64]) -> Ideal {
+  half = shorter + List.filled(corridor.waves.size - shorter.size, 0.0)
+  Ideal { half, ripple: corridor.worst_ripple(corridor.response(half)) }
 }
 
 // Returns whether it settled.
@@ -61,10 +80,15 @@ fn exchange(corridor: Corridor, take reference: List<Peak>, edit best: Ideal) ->
     response = corridor.response(half)
     ripple = corridor.worst_ripple(response)
     if ripple < best.ripple { best = Ideal { half, ripple } }
-    if ripple <= negligible_ripple or not exceeds(ripple, level) { return true }
+    noise = relative_noise * half.sum(tap => tap.abs())
+    candidates =
+      List.filled_by(usable_points(corridor), i => peak_at(corridor, i, response[i], noise))
+    if ripple <= negligible_ripple or not candidates.any(peak => exceeds(peak.ripple, level)) {
+      return true
+    }
 
     for edit peak in reference { peak.ripple = level }
-    reference = keep_highest(alternating_peaks(corridor, response, reference), reference.size)
+    reference = keep_highest(alternating_peaks(candidates, reference), reference.size)
   }
 
   false
@@ -107,9 +131,8 @@ fn level_ripple(corridor: Corridor, reference: [Peak]) -> (List<F64>, F64)? {
 
 // The highest peak of each run on one side, among the reference and the points that are worse than
 // it. The reference alternates, so there are at least as many as it has.
-fn alternating_peaks(corridor: Corridor, response: [F64], reference: [Peak]) -> List<Peak> {
+fn alternating_peaks(candidates: [Peak], reference: [Peak]) -> List<Peak> {
   level = reference[0].ripple
-  candidates = List.filled_by(usable_points(corridor), i => peak_at(corridor, i, response[i]))
   worst = candidates.find_max_by(candidate => candidate.ripple)
   var peaks = List<Peak>(), next = 0
   for index, candidate in candidates {
@@ -138,9 +161,12 @@ fn add_peak(edit peaks: List<Peak>, peak: Peak) {
   }
 }
 
-fn peak_at(corridor: Corridor, index: Int, amplitude: F64) -> Peak {
-  above = corridor.points[index].ripple_above(amplitude)
-  below = corridor.points[index].ripple_below(amplitude)
+// The ripple on the worse side, less what rounding could have added. Under a deep stopband that's
+// far more than the tolerance, and an exchange that chased it would never settle.
+fn peak_at(corridor: Corridor, index: Int, amplitude: F64, noise: F64) -> Peak {
+  point = corridor.points[index]
+  above = point.ripple_above(amplitude) - min(noise / point.room_above(), negligible_ripple)
+  below = point.ripple_below(amplitude) - min(noise / point.room_below(), negligible_ripple)
   Peak { index, side: if above >= below { :above } else { :below }, ripple: max(above, below) }
 }
 

@@ -46,16 +46,24 @@ test "any mask gets the least ripple" (seed: u64, length: ShortLength) {
 type Depth = Int where 100 <= it <= 200
 type MiddleLength = Int where 40 <= it <= 70
 
+fn deep_lowpass(seed: u64, depth: Depth) -> Mask {
+  var rng = random.new(seed)
+  (pass_edge, stop_edge) = (0.3 * rng.float(), 0.6 + 0.3 * rng.float())
+  Mask(2.0, [passband(0.0, pass_edge, -0.1, 0.1), stopband(stop_edge, 1.0, -F64(depth))])
+}
+
 // This far down, double precision can only tell the ripple to a thousandth of the room each way.
 test "a stopband of any depth gets the least ripple" (
   seed: u64,
   depth: Depth,
   length: MiddleLength,
 ) {
-  var rng = random.new(seed)
-  (pass_edge, stop_edge) = (0.3 * rng.float(), 0.6 + 0.3 * rng.float())
-  mask = Mask(2.0, [passband(0.0, pass_edge, -0.1, 0.1), stopband(stop_edge, 1.0, -F64(depth))])
-  corridor = Corridor(mask, length)
+  corridor = Corridor(deep_lowpass(seed, depth), length)
+  expect is_optimal(corridor, minimize_ripple(corridor), slack: 2e-3)
+}
+
+test "a length at which no start settles is still as good as a shorter one" {
+  corridor = Corridor(deep_lowpass(each(1, 828), each(143, 171)), each(65, 68))
   expect is_optimal(corridor, minimize_ripple(corridor), slack: 2e-3)
 }
 
