@@ -3,8 +3,11 @@
 ## Open questions
 - Do two bands that only share an edge overlap? Here they do. A filter's gain can't jump, so a passband and a stopband that meet at one frequency are refused.
 - Is a lowest gain that equals a highest gain a contradiction? Here it's refused too, since it leaves no room for ripple or rounding. So a mask can't ask for exactly 0 dB at 0 Hz, only for a narrow range around it.
-- May the gain do anything where no band applies? Those frequencies aren't judged, but the design holds them to 6 dB above the mask's highest limit. That can cost taps.
-- May two passbands have opposite polarity? Here they don't, though that could shorten a notch filter.
+- May the gain do anything where no band applies? Those frequencies aren't judged, but the design holds them to 6 dB above the mask's highest limit. That can cost many taps: at rate 2 and 24 bits, `0.3 0.32 -1 1` with `0.34 0.36 none -40` takes 83, and 36 once a band `0 1 none 60` lifts that limit.
+- May two passbands have opposite polarity? Here they don't, though that can shorten a notch filter a lot. At rate 2, ±1 dB up to 0.48 and from 0.52, with -60 dB at 0.5, takes 93 taps where 55 would do.
+- Should a PASS hold between the grid's points too? Here it needn't, and a floor far below its ceiling can be missed there. At rate 2 and 12 bits, `0 0.318 -3 3` with `0.473 0.775 -200 -80` passes, though the filter has a null in the second band.
+- Is a quick search enough in short words? Here it is, so a lower `--max-taps` can fail though a filter that short was found with a higher one, by dropping its end zeros. At rate 2 and 8 bits, `0 0.463 none -50` with `0.672 1 -0.5 0.5` passes with 27 taps, but fails with `--max-taps 27`. A wider search would be slower.
+- Should a mask that double precision can't resolve be refused? Here it's tried, and the verdict is true of the computed gain. But rule 6 can be broken, the advice on FAIL can be wrong, and the search is slower. That takes limits some 280 dB apart, or within 1e-8 dB of each other. Rule 6 can also be missed at 200 taps or more under a ceiling of -160 dB or less.
 
 ## Rules that must always hold
 1. The published coefficients read the same forward and backward.

@@ -46,7 +46,7 @@ A margin is the distance to the band's nearer limit, and is negative outside it.
 
 It exits with 0 for PASS, 1 for FAIL, 2 if the mask or an option is refused, and 3 if the output couldn't be written.
 
-The integer search isn't exhaustive, so a shorter filter may exist, and FAIL doesn't show that the mask is impossible. A fit of 150 taps takes under a second, and one of 1,000 about a minute. If the word is too small, trying every length up to 255 takes about ten seconds. A mask with a ceiling over 6 dB above all its floors is designed twice at each length, which can double the time.
+The integer search isn't exhaustive, so a shorter filter may exist, and FAIL doesn't show that the mask is impossible. In a short word, raising `--max-taps` can even find a filter that's within the old limit. A fit of 150 taps takes under a second, and one of 1,000 about a minute. If the word is too small, trying every length up to 255 takes about ten seconds. A mask with a ceiling over 6 dB above all its floors is designed twice at each length, which can double the time.
 
 ## What's proved
 
@@ -59,11 +59,11 @@ The proofs cover every run that finishes. They don't rule out a panic in the num
 - Each of a row's one to three tightest frequencies is on the grid, with the gain and margin that are computed there. The first has the band's margin, unless that is NaN.
 - From the length that it found to fit before rounding, the search skips none, and it fails only after trying `--max-taps`. If the integers that it found at some length pass, and their ripple as the design measures it is within the limits, they're the ones returned. That it starts at the right length and finds good integers is only tested.
 - A mask is refused if, at any frequency, one band's lowest gain reaches any band's highest. The design can only be given a mask that wasn't refused. Bands that agree are accepted, as long as they end by half the sample rate and one has a lowest gain.
-- The command designs for the mask and options that it read, and prints the report of that design. Apart from `--help`, it exits with 0 only for a pass, with 1 only for a failure, and with 2 just when no design was tried.
+- The command designs for the mask and options that it read, and prints the report of that design. Apart from `--help`, it exits with 0 only for a pass, with 1 only for a failure, and with 2 just when no design was tried. That it reads a good mask, and doesn't refuse it, is only tested.
 
 ## What's only tested
 
-- The gain's formula, in double precision. Nothing is claimed between grid points.
+- The gain's formula, in double precision. Nothing is claimed between grid points, where a null can hide from a very low floor.
 - That the grid's steps are all equal, and their width at more extreme rates.
 - That the exchange reaches the least ripple, by the alternation theorem on random masks, with stopbands down to -200 dB and up to 70 taps.
 - That a length which fits before rounding passes in a 53-bit word, on random masks with a tight ceiling over all their bands.
