@@ -54,3 +54,212 @@ test "other bad input exits with 2" with scenarios {
     expect run_command("gentle.mask --max-taps 0").exit_code == 2
   })
 }
+
+const draft = "rate 48000\nband pass 0 5000 -0.25 0.25\nband stop 8500 24000 none -80\n"
+
+fn expect_pass(mask: Str, options: Str, report: Str) {
+  with_tool(() => {
+    expect run_command("- {options}", input: mask) == CommandResult { stdout: report }
+  })
+}
+
+test "a limit of the length that the default finds gives the same report" with scenarios {
+  report = """
+    PASS: the mask is met by 44 taps of 14 bits
+
+    Margins (Hz, dB)
+    band  from     to  lowest  highest  margin
+    pass     0   5000   -0.25     0.25  0.0469  ok
+    stop  8500  24000    none      -80  0.2755  ok
+
+    Tightest frequencies (Hz, dB)
+    band  frequency      gain  margin
+    pass     4501.7    0.2031  0.0469
+    pass     5000.0   -0.1747  0.0752
+    pass     1235.1   -0.1716  0.0784
+    stop    11397.2  -80.2755  0.2755
+    stop     8500.0  -80.5785  0.5784
+    stop    13331.5  -81.0145  1.0144
+
+    Coefficients (multiply each by 2^-14)
+       4    17    41    68    79    51   -23  -116
+    -168  -117    50   261   374   254  -117  -577
+    -817  -528   412  1817  3230  4115  4115  3230
+    1817   412  -528  -817  -577  -117   254   374
+     261    50  -117  -168  -116   -23    51    79
+      68    41    17     4
+
+    """
+
+  expect_pass(draft, each("--bits 14", "--bits 14 --max-taps 44"), report)
+}
+
+test "a highpass is found at its own length in a short word" with scenarios {
+  mask = "rate 2\nband stop 0 0.463 none -50\nband pass 0.672 1 -0.5 0.5\n"
+  report = """
+    PASS: the mask is met by 27 taps of 8 bits
+
+    Margins (Hz, dB)
+    band   from     to  lowest  highest  margin
+    stop      0  0.463    none      -50  0.9733  ok
+    pass  0.672      1    -0.5      0.5  0.0171  ok
+
+    Tightest frequencies (Hz, dB)
+    band  frequency      gain  margin
+    stop    0.43842  -50.9733  0.9733
+    stop    0.37711  -53.8027  3.8027
+    stop    0.24726  -55.0513  5.0513
+    pass    0.91352   -0.4829  0.0171
+    pass    0.77034   -0.3520  0.1479
+    pass    0.67200   -0.3419  0.1581
+
+    Coefficients (multiply each by 2^-8)
+    -1    3  -3  -1    5  -2   -7  10
+     2  -18  13  25  -75  98  -75  25
+    13  -18   2  10   -7  -2    5  -1
+    -3    3  -1
+
+    """
+
+  expect_pass(mask, "--bits 8 --max-taps 27", report)
+}
+
+test "a filter is found though its end zeros reach far past the limit" with scenarios {
+  mask = "rate 48000\nband stop 0 10500 none -35\nband pass 15500 24000 -0.05 0.05\n"
+  report = """
+    PASS: the mask is met by 27 taps of 8 bits
+
+    Margins (Hz, dB)
+    band   from     to  lowest  highest  margin
+    stop      0  10500    none      -35  1.0170  ok
+    pass  15500  24000   -0.05     0.05  0.0021  ok
+
+    Tightest frequencies (Hz, dB)
+    band  frequency      gain  margin
+    stop     8638.9  -36.0171  1.0170
+    stop     6590.3  -36.2144  1.2144
+    stop     3777.8  -38.6177  3.6177
+    pass    15500.0    0.0479  0.0021
+    pass    18465.3    0.0436  0.0063
+    pass    24000.0    0.0339  0.0161
+
+    Coefficients (multiply each by 2^-8)
+     -1  -1    2  2   -4   -3    7  4
+    -12  -4   25  5  -81  123  -81  5
+     25  -4  -12  4    7   -3   -4  2
+      2  -1   -1
+
+    """
+
+  expect_pass(mask, "--bits 8 --max-taps 33", report)
+}
+
+test "a long filter is found at its own length" with scenarios {
+  mask = "rate 48000\nband pass 0 2500 -1 1\nband stop 4500 24000 none -95\n"
+  report = """
+    PASS: the mask is met by 108 taps of 16 bits
+
+    Margins (Hz, dB)
+    band  from     to  lowest  highest  margin
+    pass     0   2500      -1        1  0.8493  ok
+    stop  4500  24000    none      -95  0.8428  ok
+
+    Tightest frequencies (Hz, dB)
+    band  frequency      gain  margin
+    pass      503.5    0.1506  0.8493
+    pass     1461.8    0.1438  0.8561
+    pass     1993.1   -0.0792  0.9208
+    stop     4500.0  -95.8428  0.8428
+    stop    16666.7  -96.2368  1.2367
+    stop    14942.7  -96.3845  1.3845
+
+    Coefficients (multiply each by 2^-17)
+       -1     -3     -7    -14    -25    -41    -62    -87
+     -114   -139   -157   -162   -148   -111    -49     35
+      133    232    315    363    359    291    156    -36
+     -263   -490   -675   -774   -750   -583   -274    147
+      623   1075   1412   1547   1413    980    267   -650
+    -1643  -2542  -3157  -3304  -2834  -1661    218   2714
+     5647   8765  11772  14363  16264  17270  17270  16264
+    14363  11772   8765   5647   2714    218  -1661  -2834
+    -3304  -3157  -2542  -1643   -650    267    980   1413
+     1547   1412   1075    623    147   -274   -583   -750
+     -774   -675   -490   -263    -36    156    291    359
+      363    315    232    133     35    -49   -111   -148
+     -162   -157   -139   -114    -87    -62    -41    -25
+      -14     -7     -3     -1
+
+    """
+
+  expect_pass(mask, "--bits 16 --max-taps 108", report)
+}
+
+test "one tap under that length fails, with the closest attempt within the limit" with scenarios {
+  stdout = """
+    FAIL: the mask is not met by 43 taps of 14 bits
+
+    Margins (Hz, dB)
+    band  from     to  lowest  highest   margin
+    pass     0   5000   -0.25     0.25  -0.0570  FAIL
+    stop  8500  24000    none      -80  -1.7323  FAIL
+
+    Tightest frequencies (Hz, dB)
+    band  frequency      gain   margin
+    pass     3291.2   -0.3069  -0.0570
+    pass     5000.0   -0.2836  -0.0337
+    pass     4476.9    0.1517   0.0983
+    stop    24000.0  -78.2678  -1.7323
+    stop    19605.1  -78.5335  -1.4665
+    stop    16387.3  -78.7179  -1.2821
+
+    Coefficients (multiply each by 2^-14)
+       6    20    41    56    44   -10   -96  -169
+    -165   -44   163   343   349    96  -344  -726
+    -725  -111  1088  2540  3728  4186  3728  2540
+    1088  -111  -725  -726  -344    96   349   343
+     163   -44  -165  -169   -96   -10    44    56
+      41    20     6
+
+    """
+
+  stderr = "maskfit: found no fit up to length 43. "
+    + "Length 42 fits before rounding, so raise --bits, or else --max-taps.\n"
+  with_tool(() => {
+    expect run_command("- --bits 14 --max-taps 43", input: draft)
+      == CommandResult { exit_code: 1, stdout, stderr }
+  })
+}
+
+test "a limit that nothing fits before rounding fails, with the closest attempt" with scenarios {
+  stdout = """
+    FAIL: the mask is not met by 30 taps of 14 bits
+
+    Margins (Hz, dB)
+    band  from     to  lowest  highest    margin
+    pass     0   5000   -0.25     0.25   -0.7805  FAIL
+    stop  8500  24000    none      -80  -11.9017  FAIL
+
+    Tightest frequencies (Hz, dB)
+    band  frequency      gain    margin
+    pass     1992.2   -1.0304   -0.7805
+    pass     5000.0   -0.9997   -0.7498
+    pass     3916.0    0.9116   -0.6617
+    stop     9575.0  -68.0984  -11.9017
+    stop    11943.8  -68.1510  -11.8490
+    stop     8500.0  -68.1530  -11.8471
+
+    Coefficients (multiply each by 2^-15)
+       19    118   316   593    818    794   367  -420
+    -1240  -1552  -849  1032   3716   6362  8005  8005
+     6362   3716  1032  -849  -1552  -1240  -420   367
+      794    818   593   316    118     19
+
+    """
+
+  stderr = "maskfit: found no fit up to length 30. "
+    + "None fits before rounding either, so raise --max-taps.\n"
+  with_tool(() => {
+    expect run_command("- --bits 14 --max-taps 30", input: draft)
+      == CommandResult { exit_code: 1, stdout, stderr }
+  })
+}
