@@ -221,3 +221,37 @@ test "a ceiling over a flat passband and its slopes doesn't make a long word fai
 
   expect fit(mask, each(24, 53), 120).verdict.passes()
 }
+
+// Whatever the default limit finds is found again at its own length, and with taps to spare.
+fn expect_same_at_lower_limits(mask: Mask, bits: Bits, spare_taps: Int) {
+  usual = fit(mask, bits, 255).verdict
+  if not usual.passes() { return }
+  length = usual.filter.taps.size
+  for limit in [length, min(length + spare_taps, 255)] {
+    expect fit(mask, bits, limit).verdict == usual
+  }
+}
+
+// In these words, the ends of a filter often round to zero.
+type ShortBits = Bits where 6 <= it <= 8
+type SpareTaps = Int where 1 <= it <= 254
+
+test "a limit that the default's filter is within gives that filter" (
+  seed: u64,
+  bits: ShortBits,
+  spare_taps: SpareTaps,
+) {
+  expect_same_at_lower_limits(solved_mask(seed, bits).0, bits, spare_taps)
+}
+
+// Here the search for the first length ends in different places, from different limits.
+test "the default's filter is given even where the limit's own search finds another" {
+  mask = Mask(2.0, [
+    passband(0.0, 0.305, -0.64, 60.0),
+    passband(0.481, 0.578, -200.0, -35.0),
+    passband(0.713, 1.0, -0.4, 0.4),
+    stopband(0.0, 1.0, 100.0),
+  ])
+
+  expect_same_at_lower_limits(mask, 7, 1)
+}
