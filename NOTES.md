@@ -6,7 +6,6 @@
 - May the gain do anything where no band applies? Those frequencies aren't judged, but the design holds them to 6 dB above the mask's highest limit. That can cost many taps: at rate 2 and 24 bits, `0.3 0.32 -1 1` with `0.34 0.36 none -40` takes 83, and 36 once a band `0 1 none 60` lifts that limit.
 - May two passbands have opposite polarity? Here they don't, though that can shorten a notch filter a lot. At rate 2, ±1 dB up to 0.48 and from 0.52, with -60 dB at 0.5, takes 93 taps where 55 would do.
 - Should a PASS hold between the grid's points too? Here it needn't, and a floor far below its ceiling can be missed there. At rate 2 and 12 bits, `0 0.318 -3 3` with `0.473 0.775 -200 -80` passes, though the filter has a null in the second band.
-- Is a quick search enough in short words? Here it is, so a lower `--max-taps` can fail though a filter that short was found with a higher one, by dropping its end zeros. At rate 2 and 8 bits, `0 0.463 none -50` with `0.672 1 -0.5 0.5` passes with 27 taps, but fails with `--max-taps 27`. A wider search would be slower.
 - Should a mask that double precision can't resolve be refused? Here it's tried, and the verdict is true of the computed gain. But rule 6 can be broken, the advice on FAIL can be wrong, and the search is slower. That takes limits some 280 dB apart, or within 1e-8 dB of each other. Rule 6 can also be missed at 200 taps or more under a ceiling of -160 dB or less.
 
 ## Rules that must always hold
@@ -16,6 +15,8 @@
 4. A band's margin is its worst on that grid. The report never shows more room than there is.
 5. A mask whose bands contradict each other is refused before any design is tried, and bands that agree are never called contradictory.
 6. The unrounded design has the least worst ripple that its length allows, or uses under 0.1% of the mask's room.
+7. Setting `--max-taps` to the length of the filter that the default limit passed with, or anything from there to 255, gives that filter again.
+8. No printed filter, passing or failing, is longer than `--max-taps`.
 
 ## Other rules
 - A limit is from -200 to 200 dB, and a sample rate is at least 1e-300 Hz. Like the 53-bit word, these come from double precision.

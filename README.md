@@ -46,7 +46,7 @@ A margin is the distance to the band's nearer limit, and is negative outside it.
 
 It exits with 0 for PASS, 1 for FAIL, 2 if the mask or an option is refused, and 3 if the output couldn't be written.
 
-The integer search isn't exhaustive, so a shorter filter may exist, and FAIL doesn't show that the mask is impossible. In a short word, raising `--max-taps` can even find a filter that's within the old limit. A fit of 150 taps takes under a second, and one of 1,000 about a minute. If the word is too small, trying every length up to 255 takes about ten seconds. A mask with a ceiling over 6 dB above all its floors is designed twice at each length, which can double the time.
+The integer search isn't exhaustive, so a shorter filter may exist, and FAIL doesn't show that the mask is impossible. A fit of 150 taps takes under a second, and one of 1,000 about a minute. If the word is too small, trying every length up to 255 takes about ten seconds. A mask with a ceiling over 6 dB above all its floors is designed twice at each length, which can double the time.
 
 ## What's proved
 

@@ -11,47 +11,120 @@ pub data Design {
   unrounded_length: Length?,  // the shortest that fits before rounding
 }
 
-// Returns the first filter that passes, or else the one with the least ripple.
-pub fn fit(mask: Mask, bits: Bits, max_length: Length) -> Design {
-  claim result.verdict.filter.bits == bits and result.verdict.filter.taps.size <= max_length
-  claim result.verdict.passes()
-    == every band in mask.bands { meets(result.verdict.filter, band, mask.rate) }
-  claim has_true_rows(result.verdict, mask)
+pub const default_max_length: Length = 255
+
+// Returns the filter that the default limit passes with, if it's within `max_length`. Otherwise
+// it's the first filter that passes, or else the one with the least ripple. Tests may lower the
+// default, to save time.
+pub fn fit(
+  mask: Mask,
+  bits: Bits,
+  max_length: Length,
+  default_limit: Length = default_max_length,
+) -> Design {
+  claim is_true_verdict(result.verdict, mask, bits, max_length)
 
   // From the length that fits before rounding, none is skipped, and it doesn't give up early.
-  spec shortest = result.unrounded_length else max_length
   spec longest = if result.verdict.passes() { result.verdict.filter.taps.size } else { max_length }
-  claim every length in shortest..=longest { was_tried(length) }
+  claim if result.unrounded_length is some(shortest) {
+    every length in shortest..=longest { was_tried(length) }
+  }
 
-  // No attempt that succeeds is passed over.
+  claim result.verdict.passes() or was_tried(max_length)
+
+  // No attempt that succeeds within the limit is passed over.
   claim every Aim.attempt returned attempt {
-    if attempt is some(rounded) and is_success(rounded, mask) {
+    if attempt is some(rounded)
+        and is_success(rounded, mask)
+        and rounded.filter.without_end_zeros().taps.size <= max_length {
       result.verdict.passes() and result.verdict.filter == rounded.filter.without_end_zeros()
     }
   }
 
-  var aims = aims_for(mask)
-  unrounded_length = aims.filter_map(aim => shortest_unrounded(aim.mask, max_length)).min()
-  first = unrounded_length else max(max_length - 1, 1)
-  var closest: Rounded? = none
-  for length in first..=max_length {
-    invariant aims.size > 0 and has_tried_in_vain(mask, first, length)
+  unrounded_length = shortest_for_any_aim(mask, max_length)
 
-    for i, edit aim in aims {
-      invariant has_tried_in_vain(mask, first, length) and (i == 0 or was_tried(length))
+  // A longer attempt can come within the limit when its ends round to zero. And where the search
+  // starts depends on its limit, so even a pass has to wait for the default's answer.
+  if max_length < default_limit and unrounded_length is not none {
+    usual = search(mask, bits, shortest_for_any_aim(mask, default_limit), default_limit)
+    verdict = usual.design.verdict
+    if verdict.passes() and verdict.filter.taps.size <= max_length { return usual.design }
 
-      rounded = aim.attempt(length, bits, closest?.ripple) else continue
-      if rounded.ripple <= 1.0 {
-        verdict = judge(mask, rounded.filter.without_end_zeros())
-        if verdict.passes() { return Design { verdict, unrounded_length } }
-      }
-
-      if not (closest is some(best) and best.ripple <= rounded.ripple) { closest = rounded }
+    // From the same start, this limit's search would only repeat those attempts.
+    if usual.first == first_length(unrounded_length, max_length) {
+      return Design { verdict: judge_closest(mask, usual.closest, max_length), unrounded_length }
     }
   }
 
-  best = closest else panic("the first length is always tried")
-  Design { verdict: judge(mask, best.filter.without_end_zeros()), unrounded_length }
+  search(mask, bits, unrounded_length, max_length).design
+}
+
+data Search {
+  design: Design,
+  first: Length,
+  closest: List<Rounded>,  // each attempt that had less ripple than all before it
+}
+
+// Finds the first filter that passes, or else the one with the least ripple.
+fn search(mask: Mask, bits: Bits, unrounded_length: Length?, max_length: Length) -> Search {
+  spec found = result.design.verdict
+  claim is_true_verdict(found, mask, bits, max_length)
+  claim result.design.unrounded_length == unrounded_length
+  claim result.first == first_length(unrounded_length, max_length)
+  claim every rounded in result.closest { rounded.filter.bits == bits }
+
+  spec longest = if found.passes() { found.filter.taps.size } else { max_length }
+  claim every length in result.first..=longest { was_tried(length) }
+  claim every Aim.attempt returned attempt {
+    if attempt is some(rounded) and is_success(rounded, mask) {
+      found.passes() and found.filter == rounded.filter.without_end_zeros()
+    }
+  }
+
+  var aims = aims_for(mask), closest = List<Rounded>()
+  first = first_length(unrounded_length, max_length)
+  for length in first..=max_length {
+    invariant aims.size > 0 and has_tried_in_vain(mask, first, length)
+    invariant every rounded in closest { rounded.filter.bits == bits }
+
+    for i, edit aim in aims {
+      invariant has_tried_in_vain(mask, first, length) and (i == 0 or was_tried(length))
+      invariant every rounded in closest { rounded.filter.bits == bits }
+
+      rounded = aim.attempt(length, bits, closest.last()?.ripple) else continue
+      if rounded.ripple <= 1.0 {
+        verdict = judge(mask, rounded.filter.without_end_zeros())
+        if verdict.passes() {
+          return Search { design: Design { verdict, unrounded_length }, first, closest }
+        }
+      }
+
+      if not (closest.last() is some(best) and best.ripple <= rounded.ripple) {
+        closest.push(rounded)
+      }
+    }
+  }
+
+  verdict = judge_closest(mask, closest, max_length)
+  Search { design: Design { verdict, unrounded_length }, first, closest }
+}
+
+fn first_length(unrounded_length: Length?, max_length: Length) -> Length {
+  unrounded_length else max(max_length - 1, 1)
+}
+
+// Judges the attempt that was the closest when the search had tried `max_length`.
+fn judge_closest(mask: Mask, closest: [Rounded], max_length: Length) -> Verdict {
+  best = closest.last_where(rounded => rounded.filter.taps.size <= max_length)
+    else panic("the first length is always tried")
+  judge(mask, best.filter.without_end_zeros())
+}
+
+spec fn is_true_verdict(verdict: Verdict, mask: Mask, bits: Bits, max_length: Length) -> Bool {
+  verdict.filter.bits == bits
+    and verdict.filter.taps.size <= max_length
+    and verdict.passes() == (every band in mask.bands { meets(verdict.filter, band, mask.rate) })
+    and has_true_rows(verdict, mask)
 }
 
 spec fn was_tried(length: Int) -> Bool {
@@ -104,6 +177,10 @@ fn next_ideal(edit corridor: Corridor, two_shorter: Ideal?) -> Ideal {
   }
 
   remez.minimize_true_ripple(edit corridor)
+}
+
+fn shortest_for_any_aim(mask: Mask, max_length: Length) -> Length? {
+  aims_for(mask).filter_map(aim => shortest_unrounded(aim.mask, max_length)).min()
 }
 
 // Grows by a quarter at a time, and then bisects.

@@ -55,7 +55,7 @@ test "too few taps and too few bits both fail, and are told apart" {
   short = fit(lowpass(), 16, each(1, 2, 20))
   expect not short.verdict.passes() and short.unrounded_length is none
 
-  coarse = fit(lowpass(), 2, 40)
+  coarse = fit(lowpass(), 2, 40, default_limit: 48)
   expect not coarse.verdict.passes() and coarse.unrounded_length is not none
 }
 
@@ -167,7 +167,7 @@ test "a known filter is matched in a word of 8 bits too, on these masks" {
 
 test "a failure returns the attempt with the least ripple" {
   (bits, max_length) = each((5, 40), (7, 38), (16, 19), (16, 20))
-  design = fit(lowpass(), bits, max_length)
+  design = fit(lowpass(), bits, max_length, default_limit: each(max_length, 48))
   first = design.unrounded_length else (max_length - 1)
   attempts = List.filled_by(max_length - first + 1, i => {
     corridor = Corridor(lowpass(), first + i)
@@ -254,4 +254,24 @@ test "the default's filter is given even where the limit's own search finds anot
   ])
 
   expect_same_at_lower_limits(mask, 7, 1)
+}
+
+type TinyBits = Bits where it <= 9
+type LowLimit = Length where it <= 32
+
+// With the default lowered to a run's own limit, that run searches by itself.
+test "a limit gives the default's pass if it can, and else what its own search finds" (
+  seed: u64,
+  bits: TinyBits,
+  limit: LowLimit,
+) {
+  mask = if seed % 2 == 0 { solved_mask(seed, 8).0 } else { random_mask(seed) }
+  usual = fit(mask, bits, 32, default_limit: 32).verdict
+  found = fit(mask, bits, limit, default_limit: 32)
+  expect found.verdict.filter.taps.size <= limit
+  if usual.passes() and usual.filter.taps.size <= limit {
+    expect found.verdict == usual
+  } else {
+    expect found == fit(mask, bits, limit, default_limit: limit)
+  }
 }

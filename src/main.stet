@@ -16,18 +16,19 @@ const exit_output_lost: u8 = 3
 // A stopband's LOWEST is `none`.
 data Options {
   mask: cli.FileOrDash,
-  bits: Bits = 16,         // the word size of a coefficient, with its sign
-  max_taps: Length = 255,  // give up beyond this length
+  bits: Bits = 16,                               // the word size of a coefficient, with its sign
+  max_taps: Length = design.default_max_length,  // give up beyond this length
 }
 
 Options is cli.Cli { mask as "MASK" }
 
 fn main() -> u8 {
   // The design is given the mask that was read, and the options that were asked for.
-  claim before design.fit(mask, bits, max_length) {
+  claim before design.fit(mask, bits, max_length, default_limit) {
     any cli.read<Options>(_, _, _, _, _) returned options {
       bits == options.bits
         and max_length == options.max_taps
+        and default_limit == 255
         and last read_mask returned accepted
         and identical(accepted, mask)
     }

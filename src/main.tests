@@ -24,12 +24,6 @@ test "a mask that isn't met exits with 1, and says what to raise" with scenarios
     short = run_command("gentle.mask --max-taps 2")
     expect short.exit_code == 1 and short.stdout.starts_with("FAIL")
     expect short.stderr.ends_with("None fits before rounding either, so raise --max-taps.\n")
-
-    coarse = run_command("- --bits 2 --max-taps 3", input: "rate 2\nband flat 0 1 -3 -2.9")
-    expect coarse.exit_code == 1 and coarse.stdout.starts_with("FAIL")
-    expect coarse.stderr.ends_with(
-      "Length 1 fits before rounding, so raise --bits, or else --max-taps.\n"
-    )
   })
 }
 
