@@ -4,6 +4,7 @@ import ./filter { Bits }
 import ./mask { Mask }
 import ./remez { Ideal }
 import ./rounding { Rounded }
+import ./survey { Survey }
 import ./verdict { Verdict, has_true_rows, judge, meets }
 
 pub data Design {
@@ -41,12 +42,13 @@ pub fn fit(
     }
   }
 
-  unrounded_length = shortest_for_any_aim(mask, max_length)
+  var surveys = aims_for(mask).map(aim => Survey(aim.mask))
+  unrounded_length = shortest_in_any(edit surveys, max_length)
 
   // A longer attempt can come within the limit when its ends round to zero. And where the search
   // starts depends on its limit, so even a pass has to wait for the default's answer.
   if max_length < default_limit and unrounded_length is not none {
-    usual = search(mask, bits, shortest_for_any_aim(mask, default_limit), default_limit)
+    usual = search(mask, bits, shortest_in_any(edit surveys, default_limit), default_limit)
     verdict = usual.design.verdict
     if verdict.passes() and verdict.filter.taps.size <= max_length { return usual.design }
 
@@ -179,46 +181,13 @@ fn next_ideal(edit corridor: Corridor, two_shorter: Ideal?) -> Ideal {
   remez.minimize_true_ripple(edit corridor)
 }
 
-fn shortest_for_any_aim(mask: Mask, max_length: Length) -> Length? {
-  aims_for(mask).filter_map(aim => shortest_unrounded(aim.mask, max_length)).min()
-}
+fn shortest_in_any(edit surveys: [Survey], max_length: Length) -> Length? {
+  claim if result is some(length) { length <= max_length }
 
-// Grows by a quarter at a time, and then bisects.
-fn shortest_unrounded(mask: Mask, max_length: Length) -> Length? {
-  claim if result is some(length) {
-    length <= max_length
-      and fits_within(mask, length)
-      and (length == 1 or not fits_within(mask, length - 1))
-  } else {
-    not fits_within(mask, max_length)
+  var lengths = List<Length>()
+  for edit survey in surveys {
+    if survey.shortest_fit(max_length) is some(length) { lengths.push(length) }
   }
 
-  var too_short = 0, enough: Length = 1
-  while not fits_within(mask, enough) {
-    invariant 0 <= too_short < enough <= max_length
-    invariant too_short == 0 or not fits_within(mask, too_short)
-
-    if enough == max_length { return none }
-    too_short = enough
-    enough = min(enough + enough / 4 + 2, max_length)
-  }
-
-  while enough - too_short > 1 {
-    invariant too_short == 0 or not fits_within(mask, too_short)
-
-    middle = (too_short + enough) / 2
-    if fits_within(mask, middle) { enough = middle } else { too_short = middle }
-  }
-
-  enough
-}
-
-// Two more taps never hurt, but one more can, so this tries an odd length and an even one.
-fn fits_within(mask: Mask, length: Length) -> Bool {
-  fits_unrounded(mask, length) or (length > 1 and fits_unrounded(mask, length - 1))
-}
-
-fn fits_unrounded(mask: Mask, length: Length) -> Bool {
-  var corridor = Corridor(mask, length)
-  remez.minimize_true_ripple(edit corridor).ripple <= 1.0
+  lengths.min()
 }

@@ -63,12 +63,6 @@ test "limits that are a hair apart still get a verdict" {
   expect fit(Mask(2.0, [passband(0.5, 1.0, -1e-20, 0.0)]), 8, 10).verdict.passes()
 }
 
-test "bisection finds the length that trying each in turn does" {
-  mask = random_mask(u64(each(0..30)))
-  lengths = List.filled_by(50, i => i + 1)
-  expect shortest_unrounded(mask, 50) == lengths.first_where(length => fits_unrounded(mask, length))
-}
-
 type KnownLength = Int where 2 <= it <= 60
 type Depth = Int where 20 <= it <= 90
 

@@ -1,0 +1,62 @@
+// Finds which lengths fit a mask before rounding.
+import ./corridor { Corridor, Length }
+import ./mask { Mask }
+import ./remez { Ideal }
+
+// It keeps each design, since searches under two limits ask about many of the same lengths.
+pub type Survey { mask: Mask, ideals: Map<Length, Ideal> }
+  claim every length, ideal in @ideals { identical(ideal, ideal_of(@mask, length)) }
+
+pub fn Survey.new(mask: Mask) -> Survey { Survey { mask, ideals: Map() } }
+
+// Grows by a quarter at a time, and then bisects.
+pub fn Survey.shortest_fit(edit self, max_length: Length) -> Length? {
+  claim identical(@mask, old @mask)
+  claim if result is some(length) {
+    length <= max_length
+      and fits_within(@mask, length)
+      and (length == 1 or not fits_within(@mask, length - 1))
+  } else {
+    not fits_within(@mask, max_length)
+  }
+
+  var too_short = 0, enough: Length = 1
+  while not @has_fit_within(enough) {
+    invariant 0 <= too_short < enough <= max_length
+    invariant too_short == 0 or not fits_within(@mask, too_short)
+
+    if enough == max_length { return none }
+    too_short = enough
+    enough = min(enough + enough / 4 + 2, max_length)
+  }
+
+  while enough - too_short > 1 {
+    invariant too_short == 0 or not fits_within(@mask, too_short)
+
+    middle = (too_short + enough) / 2
+    if @has_fit_within(middle) { enough = middle } else { too_short = middle }
+  }
+
+  enough
+}
+
+spec fn fits_within(mask: Mask, length: Length) -> Bool {
+  ideal_of(mask, length).ripple <= 1.0 or (length > 1 and ideal_of(mask, length - 1).ripple <= 1.0)
+}
+
+// Two more taps never hurt, but one more can, so this tries an odd length and an even one.
+fn Survey.has_fit_within(edit self, length: Length) -> Bool {
+  @ideal(length).ripple <= 1.0 or (length > 1 and @ideal(length - 1).ripple <= 1.0)
+}
+
+fn Survey.ideal(edit self, length: Length) -> Ideal {
+  if @ideals.get(length) is some(known) { return known }
+  ideal = ideal_of(@mask, length)
+  @ideals[length] = ideal
+  ideal
+}
+
+fn ideal_of(mask: Mask, length: Length) -> Ideal {
+  var corridor = Corridor(mask, length)
+  remez.minimize_true_ripple(edit corridor)
+}
