@@ -16,4 +16,22 @@ def check_word_too_short():
     assert coarse.stderr.endswith(advice), coarse
 
 
+def check_same_at_its_length(mask, bits, length):
+    usual, limited = run(mask, bits), run(mask, bits, length)
+    assert usual.stdout.startswith(f"PASS: the mask is met by {length} taps"), usual
+    assert (limited.returncode, limited.stdout, limited.stderr) == (0, usual.stdout, ""), limited
+
+
+# The default's filter goes over the hold on gain where no band applies.
+OVER_THE_HOLD = "rate 2\nband stop 0 0 none -19\nband pass 0.0028 0.0028 1.8 2.8"
+
+# Double precision can't resolve this, so some lengths seem not to fit though shorter ones do.
+UNRESOLVED = """rate 2
+band low 0 0.245 98.8 101.2
+band gap 0.418 0.471 none -194
+band high 0.689 0.711 99.8 100.2
+band top 0.96 1 none -169"""
+
 check_word_too_short()
+check_same_at_its_length(OVER_THE_HOLD, bits=2, length=240)
+check_same_at_its_length(UNRESOLVED, bits=53, length=71)
