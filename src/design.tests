@@ -250,22 +250,44 @@ test "the default's filter is given even where the limit's own search finds anot
   expect_same_at_lower_limits(mask, 7, 1)
 }
 
-type TinyBits = Bits where it <= 9
-type LowLimit = Length where it <= 32
-
 // With the default lowered to a run's own limit, that run searches by itself.
-test "a limit gives the default's pass if it can, and else what its own search finds" (
-  seed: u64,
-  bits: TinyBits,
-  limit: LowLimit,
-) {
-  mask = if seed % 2 == 0 { solved_mask(seed, 8).0 } else { random_mask(seed) }
-  usual = fit(mask, bits, 32, default_limit: 32).verdict
-  found = fit(mask, bits, limit, default_limit: 32)
+fn expect_default_pass_or_own_search(mask: Mask, bits: Bits, limit: Length, usual: Verdict) {
+  found = fit(mask, bits, limit, default_limit: low_default)
   expect found.verdict.filter.taps.size <= limit
   if usual.passes() and usual.filter.taps.size <= limit {
     expect found.verdict == usual
   } else {
     expect found == fit(mask, bits, limit, default_limit: limit)
   }
+}
+
+const low_default = 32
+type TinyBits = Bits where it <= 9
+type LowLimit = Length where it <= low_default
+
+test "a limit gives the default's pass if it can, and else what its own search finds" (
+  seed: u64,
+  bits: TinyBits,
+  limit: LowLimit,
+) {
+  mask = if seed % 2 == 0 { solved_mask(seed, 8).0 } else { random_mask(seed) }
+  usual = fit(mask, bits, low_default, default_limit: low_default).verdict
+  expect_default_pass_or_own_search(mask, bits, limit, usual)
+}
+
+// Its bands are so close that the hold on the gain beyond them sets the length.
+fn held_mask(seed: u64) -> Mask {
+  var rng = random.new(seed)
+  frequency = 0.018 + 0.012 * rng.float()
+  gain = 6.0 * rng.float()
+  Mask(2.0, [
+    stopband(0.0, 0.0, -10.0 - 15.0 * rng.float()),
+    passband(frequency, frequency, gain - 1.0, gain + 1.0),
+  ])
+}
+
+test "the default's pass is given even where the design finds no fit before rounding" (seed: u64) {
+  mask = held_mask(seed)
+  usual = fit(mask, 2, low_default, default_limit: low_default).verdict
+  expect_default_pass_or_own_search(mask, 2, usual.filter.taps.size, usual)
 }
