@@ -62,6 +62,11 @@ pub fn Corridor.new(mask: Mask, length: Length, added: [F64] = []) -> Corridor {
 
 pub fn Corridor.at_length(self, length: Length) -> Corridor { Corridor(@mask, length, @added) }
 
+// Whether a band applies at this point. Elsewhere its limits are only the design's own.
+pub fn Corridor.is_in_band(self, point: Point) -> Bool {
+  @mask.bands.any(band => band.from / @mask.rate <= point.frequency <= band.to / @mask.rate)
+}
+
 // The amplitude at each point, of the filter whose taps from the middle outward are `half`.
 pub fn Corridor.response(self, half: [F64]) -> List<F64> {
   require half.size == @waves.size

@@ -26,12 +26,24 @@ pub fn fit(
   claim is_true_verdict(result.verdict, mask, bits, max_length)
 
   // From the length that fits before rounding, none is skipped, and it doesn't give up early.
+  spec shortest = result.unrounded_length else max_length
   spec longest = if result.verdict.passes() { result.verdict.filter.taps.size } else { max_length }
-  claim if result.unrounded_length is some(shortest) {
+  claim if result.unrounded_length is not none or not result.verdict.passes() {
     every length in shortest..=longest { was_tried(length) }
   }
 
-  claim result.verdict.passes() or was_tried(max_length)
+  // Unless a fit was ruled out, the default's search is made, and its pass is given if it can be.
+  claim if max_length < default_limit {
+    Survey.rules_out returned true
+      or any search(_, _, _, limit) returned _ { limit == default_limit }
+  }
+
+  claim every search(_, _, _, limit) returned made {
+    verdict = made.design.verdict
+    if limit == default_limit and verdict.passes() and verdict.filter.taps.size <= max_length {
+      identical(result.verdict, verdict)
+    }
+  }
 
   // No attempt that succeeds within the limit is passed over.
   claim every Aim.attempt returned attempt {
@@ -47,7 +59,8 @@ pub fn fit(
 
   // A longer attempt can come within the limit when its ends round to zero. And where the search
   // starts depends on its limit, so even a pass has to wait for the default's answer.
-  if max_length < default_limit and unrounded_length is not none {
+  if max_length < default_limit
+      and (unrounded_length is not none or not surveys[0].rules_out(max_length)) {
     usual = search(mask, bits, shortest_in_any(edit surveys, default_limit), default_limit)
     verdict = usual.design.verdict
     if verdict.passes() and verdict.filter.taps.size <= max_length { return usual.design }
@@ -147,8 +160,9 @@ spec fn has_tried_in_vain(mask: Mask, from: Int, until: Int) -> Bool {
 // A mask to design for, and the latest design for it at an even length and at an odd one.
 data Aim { mask: Mask, latest_by_parity: [Ideal?; 2] = [none, none] }
 
-// Under a ceiling far above every floor, the least ripple can take so much gain that the word has
-// no bits left for the tight bands. So each length is also tried with such ceilings lowered.
+// The first is the mask as it's written. Under a ceiling far above every floor, the least ripple
+// can take so much gain that the word has no bits left for the tight bands. So each length is also
+// tried with such ceilings lowered.
 fn aims_for(mask: Mask) -> List<Aim> {
   capped = mask.capped()
   if capped == mask { [Aim { mask }] } else { [Aim { mask }, Aim { mask: capped }] }

@@ -80,3 +80,9 @@ pub fn Mask.capped(self) -> Mask {
 }
 
 fn Band.capped_at(self, cap: F64) -> Band { Band { ..self, ceiling: min(@ceiling, cap) } }
+
+// The same mask, with the highest ceiling there is wherever it had no band.
+pub fn Mask.with_gaps_open(self) -> Mask {
+  cover = Band { name: "all", from: 0.0, to: @rate / 2.0, floor: none, ceiling: 200.0 }
+  Mask { rate: @rate, bands: @bands + [cover] }
+}

@@ -57,11 +57,37 @@ pub fn minimize_ripple(corridor: Corridor) -> Ideal {
   if fallback.ripple < best.ripple { fallback } else { best }
 }
 
+// Whether this filter shows that none of its length can meet the bands. It does if it breaks their
+// limits on alternate sides, at more points than it has free coefficients: one that met them would
+// cross it too often to be any other filter (de la Vallée Poussin). So it needn't be the best.
+pub fn rules_out_fit(corridor: Corridor, half: [F64]) -> Bool {
+  noise = noise_of(half)
+
+  // An even length has no gain at half the sample rate.
+  top = corridor.points[corridor.points.size - 1]
+  if corridor.length % 2 == 0 and top.limits.low > noise { return true }
+
+  var sides = List<Side>()
+  for i, amplitude in corridor.response(half) {
+    point = corridor.points[i]
+    if not corridor.is_in_band(point) { continue }
+    if amplitude - noise > point.limits.high { sides.push(:above) }
+    if amplitude + noise < point.limits.low { sides.push(:below) }
+  }
+
+  sides.dedup()
+  sides.size > half.size
+}
+
+fn noise_of(half: [F64]) -> F64 { relative_noise * half.sum(tap => tap.abs()) }
+
 // The best filter that an exchange came across, and whether one settled.
 fn try_each_start(corridor: Corridor) -> (Ideal, Bool) {
   var best = padded(corridor, [])
   for offset in start_offsets {
-    if exchange(corridor, spread_evenly(corridor, offset), edit best) { return (best, true) }
+    if exchange(corridor, spread_evenly(corridor, offset), edit best, _ => false) {
+      return (best, true)
+    }
   }
 
   (best, false)
@@ -73,14 +99,35 @@ fn padded(corridor: Corridor, shorter: [F64]) -> Ideal {
   Ideal { half, ripple: corridor.worst_ripple(corridor.response(half)) }
 }
 
-// Returns whether it settled.
-fn exchange(corridor: Corridor, take reference: List<Peak>, edit best: Ideal) -> Bool {
+// Whether an exchange comes across a filter that's wanted, even one that isn't its best.
+pub fn comes_across(corridor: Corridor, is_wanted: fn([F64]) -> Bool) -> Bool {
+  var best = padded(corridor, []), has_found = false
+  for offset in start_offsets {
+    has_ended = exchange(corridor, spread_evenly(corridor, offset), edit best, half => {
+      has_found = is_wanted(half)
+      has_found
+    })
+
+    if has_ended { break }
+  }
+
+  has_found
+}
+
+// Returns whether it settled, or reached a filter that it should stop at.
+fn exchange(
+  corridor: Corridor,
+  take reference: List<Peak>,
+  edit best: Ideal,
+  stops_at: fn([F64]) -> Bool,
+) -> Bool {
   for _ in 0..max_rounds {
     (half, level) = level_ripple(corridor, reference) else return false
+    if stops_at(half) { return true }
     response = corridor.response(half)
     ripple = corridor.worst_ripple(response)
     if ripple < best.ripple { best = Ideal { half, ripple } }
-    noise = relative_noise * half.sum(tap => tap.abs())
+    noise = noise_of(half)
     candidates =
       List.filled_by(usable_points(corridor), i => peak_at(corridor, i, response[i], noise))
     if ripple <= negligible_ripple or not candidates.any(peak => exceeds(peak.ripple, level)) {

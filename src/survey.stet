@@ -40,6 +40,21 @@ pub fn Survey.shortest_fit(edit self, max_length: Length) -> Length? {
   enough
 }
 
+// Whether it can show that no real coefficients, up to this many, meet the mask as it's written.
+// Finding no fit shows less: the exchange can miss one, and it holds down the gain in the gaps.
+pub fn Survey.rules_out(edit self, max_length: Length) -> Bool {
+  for length in max(max_length - 1, 1)..=max_length {
+    corridor = Corridor(@mask, length)
+    if remez.rules_out_fit(corridor, @ideal(length).half) { continue }
+
+    // The best design may lean on the hold, or be silence if the length is far too short.
+    unheld = Corridor(@mask.with_gaps_open(), length)
+    if not remez.comes_across(unheld, half => remez.rules_out_fit(corridor, half)) { return false }
+  }
+
+  true
+}
+
 spec fn fits_within(mask: Mask, length: Length) -> Bool {
   ideal_of(mask, length).ripple <= 1.0 or (length > 1 and ideal_of(mask, length - 1).ripple <= 1.0)
 }
