@@ -16,6 +16,16 @@ def check_word_too_short():
     assert coarse.stderr.endswith(advice), coarse
 
 
+def check_quick_when_nothing_fits():
+    """Trying every length for this mask would take about ten seconds."""
+    mask = "rate 2\nband pass 0 0.3 -0.1 0.1\nband stop 0.5 1 none -60"
+    before = os.times().children_user
+    short = run(mask, bits=4, max_taps=20)
+    seconds = os.times().children_user - before
+    assert short.returncode == 1 and "None fits before rounding" in short.stderr, short
+    assert seconds < 1, seconds
+
+
 def check_same_at_its_length(mask, bits, length):
     usual, limited = run(mask, bits), run(mask, bits, length)
     assert usual.stdout.startswith(f"PASS: the mask is met by {length} taps"), usual
@@ -33,5 +43,6 @@ band high 0.689 0.711 99.8 100.2
 band top 0.96 1 none -169"""
 
 check_word_too_short()
+check_quick_when_nothing_fits()
 check_same_at_its_length(OVER_THE_HOLD, bits=2, length=240)
 check_same_at_its_length(UNRESOLVED, bits=53, length=71)
