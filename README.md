@@ -41,12 +41,31 @@ Bands include their edges, and may overlap, as in masks/voice.mask. A name is on
 A margin is the distance to the band's nearer limit, and is negative outside it. Read the coefficients row by row. Each band is judged on an even grid, of 256 × taps × its width ÷ the rate steps, rounded up, and at least 1,024.
 
 - `--bits N` is the two's complement word size, from 2 to 53. The default is 16.
-- `--max-taps N` is the longest filter to try. The default is 255.
+- `--max-taps N` is the longest filter to print. The default is 255.
 - `-` in place of a file reads the mask from standard input.
 
 It exits with 0 for PASS, 1 for FAIL, 2 if the mask or an option is refused, and 3 if the output couldn't be written.
 
-The integer search isn't exhaustive, so a shorter filter may exist, and FAIL doesn't show that the mask is impossible. A fit of 150 taps takes under a second, and one of 1,000 about a minute. If the word is too small, trying every length up to 255 takes about ten seconds. A mask with a ceiling over 6 dB above all its floors is designed twice at each length, which can double the time.
+### The length limit
+
+If a run at the default limit passes with N taps, the same mask and word size pass at every `--max-taps` from N to 255, with the same report. The promise stops at 255: a higher limit can give another filter, and one that's only found under a higher limit may not be found at its own length. It says nothing of a limit under N, or of a mask that the default fails. The integer search isn't exhaustive, so a shorter filter may exist, and FAIL doesn't show that the mask is impossible.
+
+To keep the promise, a lower limit makes the default's search too, and can take as long. It skips that if it can show that no real coefficients within the limit meet the bands.
+
+A fit of 150 taps takes under a second, and one of 1,000 about a minute. If the word is too small, trying every length up to 255 takes about ten seconds. A mask with a ceiling over 6 dB above all its floors is designed twice at each length, which can double the time.
+
+### Where no band applies
+
+The gain there isn't judged, but the design holds it to 6 dB above the mask's highest limit. That can double the taps. At 24 bits this mask takes 83 without its last line, and 36 with it, since one band over all frequencies lifts the hold to its own ceiling:
+
+    rate 2
+    band pass 0.3   0.32  -1    1
+    band stop 0.34  0.36  none  -40
+    band all  0     1     none  60
+
+### The least ripple
+
+Before rounding, a design has the least worst ripple that its length allows, or uses under 0.1% of the mask's room. That holds up to 255 taps if the mask's limits are under 160 dB apart, and below 200 taps if they're up to 180 dB apart, as long as no band's own limits are within 1e-8 dB of each other. These bounds were measured on random masks. Beyond them, double precision can mislead the exchange. The mask is still tried, and the verdict is true of the computed gain, but the run can be slow, the filter longer than it need be, and the advice on FAIL wrong.
 
 ## What's proved
 
@@ -57,7 +76,8 @@ The proofs cover every run that finishes. They don't rule out a panic in the num
 - A grid runs from one edge of its band to the other, and never leaves it. At sample rates from 1e-20 to 1e20 Hz, no step is wider than 1/1024 of the band, or than the rate divided by 256 times the taps, give or take 1e-13 of the rate for rounding.
 - The verdict has a row for each of the mask's bands, in order. A row is ok just when the filter meets that band, and its margin is that band's worst on the grid.
 - Each of a row's one to three tightest frequencies is on the grid, with the gain and margin that are computed there. The first has the band's margin, unless that is NaN.
-- From the length that it found to fit before rounding, the search skips none, and it fails only after trying `--max-taps`. If the integers that it found at some length pass, and their ripple as the design measures it is within the limits, they're the ones returned. That it starts at the right length and finds good integers is only tested.
+- From the length that it found to fit before rounding, the search skips none, and it fails only after trying `--max-taps`. If the integers that it found at some length pass, are within `--max-taps` once their end zeros are dropped, and have a ripple that the design measures as within the limits, they're the ones returned. That it starts at the right length and finds good integers is only tested.
+- Under a limit below 255, it also searches up to 255, unless it has ruled out a fit. If that search passes within the limit, its verdict is the one returned. That this search starts where the default's does, and that a fit is rightly ruled out, are only tested.
 - A mask is refused if, at any frequency, one band's lowest gain reaches any band's highest. The design can only be given a mask that wasn't refused. Bands that agree are accepted, as long as they end by half the sample rate and one has a lowest gain.
 - The command designs for the mask and options that it read, and prints the report of that design. Apart from `--help`, it exits with 0 only for a pass, with 1 only for a failure, and with 2 just when no design was tried. That it reads a good mask, and doesn't refuse it, is only tested.
 
@@ -67,6 +87,7 @@ The proofs cover every run that finishes. They don't rule out a panic in the num
 - That the grid's steps are all equal, and their width at more extreme rates.
 - That the exchange reaches the least ripple, by the alternation theorem on random masks, with stopbands down to -200 dB and up to 70 taps.
 - That a length which fits before rounding passes in a 53-bit word, on random masks with a tight ceiling over all their bands.
+- That a lower limit gives the default's pass, and otherwise what its own search finds, on random masks in short words and on a few extreme ones. Ruling out a fit assumes that the gain keeps one sign in all bands that have a floor, as the design does.
 - That the search for integers is never worse than plain rounding.
 - That the filter is short. At 24 bits it has exactly the least possible length on random Dolph-Chebyshev masks. At 12 bits or more, a random mask that's drawn around a known filter is met by one that's no longer, even after its limits are loosened. In shorter words only fixed masks are tested, and a known filter can be missed.
 - Reading the mask, choosing the second and third tightest frequencies, and printing. test/recheck.py judges the printed integers again by a separate calculation, and holds every printed margin, gain and frequency to its last place.
