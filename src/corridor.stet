@@ -161,12 +161,11 @@ fn points_between(
 
 // The amplitudes that are allowed by every band that covers all of this range.
 fn limits_over(mask: Mask, from: F64, to: F64) -> Span {
-  highest = mask.bands.map(band => band.ceiling).max() else panic("a mask has a band")
-  var high = gap_headroom * amplitude_of(highest), low = -F64.infinity()
+  var high = gap_headroom * amplitude_of(mask.top), low = -F64.infinity()
   for band in mask.bands {
     if not (band.covers(from) and band.covers(to)) { continue }
-    high = min(high, amplitude_of(band.ceiling))
-    if band.floor is some(floor) { low = max(low, amplitude_of(floor) * floor_slack) }
+    high = min(high, amplitude_of(min(band.ceiling_at(from), mask.top)))
+    if band.floor_at(from) is some(floor) { low = max(low, amplitude_of(floor) * floor_slack) }
   }
 
   Span { low: max(low, -high), high }

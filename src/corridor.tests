@@ -1,5 +1,5 @@
 import ./filter { Filter }
-import ./samples { lowpass, random_mask, staircase }
+import ./samples { lowpass, passband, random_mask, staircase, stopband }
 
 test "where bands overlap or touch, the tightest limits apply" {
   expect limits_over(staircase(), 15.0, 15.0).low.is_near(0.98855, 1e-5)
@@ -9,6 +9,23 @@ test "where bands overlap or touch, the tightest limits apply" {
 }
 
 expect limits_over(lowpass(), 8000.0, 12000.0).high.is_near(2.02316, 1e-5)
+
+test "capping lowers only the ceilings that are over 6 dB above every floor" {
+  loose = Mask(100.0, [
+    passband(0.0, 20.0, -1.0, 1.0),
+    stopband(30.0, 50.0, -40.0),
+    passband(0.0, 25.0, -9.0, 200.0),
+  ])
+
+  for hertz in [10.0, 40.0] {
+    expect limits_over(loose.capped(), hertz, hertz) == limits_over(loose, hertz, hertz)
+  }
+
+  expect limits_over(loose.capped(), 22.0, 22.0)
+    == Span { ..limits_over(loose, 22.0, 22.0), high: amplitude_of(5.0) }
+  expect limits_over(loose.capped(), 27.0, 27.0).high == 2.0 * amplitude_of(5.0)
+  expect lowpass().capped() == lowpass()
+}
 
 test "the grid rises from 0 to half the rate, with a ripple of 1 on each limit" {
   points = Corridor(staircase(), each(1, 30)).points
@@ -41,13 +58,14 @@ test "crests between the points are found" (half: [i8; 6]) {
 // The exchange's tests measure ripple by the corridor, so they rely on this one.
 test "the corridor has just the room that the mask leaves" (seed: u64) {
   mask = random_mask(seed)
-  highest = mask.bands.map(band => band.ceiling).max() else panic("a mask has a band")
+  highest = mask.bands.map(band => band.ceiling.higher_end()).max() else panic("a mask has a band")
   for point in Corridor(mask, 9).points {
     hertz = point.frequency * mask.rate
     bands = mask.bands.filter(band => band.from - 1e-12 <= hertz <= band.to + 1e-12)
-    ceiling = bands.map(band => F64(band.ceiling)).min() else (highest + 20.0 * 2.0.log10())
+    ceiling =
+      bands.map(band => F64(band.ceiling_at(hertz))).min() else (highest + 20.0 * 2.0.log10())
     expect (20.0 * point.limits.high.log10()).is_near(ceiling, 1e-9)
-    if bands.filter_map(band => band.floor).max() is some(floor) {
+    if bands.filter_map(band => band.floor_at(hertz)).max() is some(floor) {
       expect (20.0 * point.limits.low.log10()).is_near(floor, 1e-9)
     } else {
       expect point.limits.low == -point.limits.high

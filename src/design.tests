@@ -1,6 +1,7 @@
 import math { pi, tau }
 import random
 import ./filter { Filter }
+import ./limit { Limit }
 import ./mask { Band }
 import ./samples { lowpass, passband, random_mask, staircase, stopband }
 
@@ -196,8 +197,11 @@ test "a known filter is still matched when its mask is loosened" (
   for i, band in mask.bands {
     match changes[i] {
       :keep => bands.push(band)
-      :raise_ceiling => bands.push(Band { ..band, ceiling: 200.0 })
-      :lower_floor => bands.push(Band { ..band, floor: band.floor.map(floor => floor - 60.0) })
+      :raise_ceiling => bands.push(Band { ..band, ceiling: :flat(200.0) })
+      :lower_floor => bands.push(Band {
+        ..band,
+        floor: band.floor.map(floor => Limit.flat(floor.start() - 60.0)),
+      })
       :drop_stopband => if band.floor is not none { bands.push(band) }
     }
   }

@@ -18,12 +18,6 @@ expect Mask(39.0, [pass]) fails :above_half_rate(_)
 expect Mask(100.0, [stopband(0.0, 50.0, -40.0)]) fails :no_floor
 expect Mask(100.0, []) fails :no_floor
 
-test "capping lowers only the ceilings that are over 6 dB above every floor" {
-  stop = stopband(30.0, 50.0, -40.0)
-  loose = Mask(100.0, [pass, stop, passband(0.0, 25.0, -9.0, 200.0)])
-  expect loose.capped().bands == [pass, stop, passband(0.0, 25.0, -9.0, 5.0)]
-}
-
 type Small = Int where 0 <= it <= 5
 data SmallBand { from: Small, width: Small, floor: Small, height: Small }
 

@@ -1,5 +1,6 @@
 // Reads the text in which an editor writes a mask. README.md shows the format.
-import ./mask { Band, Decibels, Hertz, Mask, Rate }
+import ./limit { Decibels, Limit }
+import ./mask { Band, Hertz, Mask, Rate }
 
 pub table Mistake | message: Str {
   unknown_line    | "expected `rate HZ` or `band NAME FROM TO LOWEST HIGHEST`"
@@ -53,10 +54,10 @@ fn parse_band(name: Str, start: Str, end: Str, lowest: Str, highest: Str) -> Ban
   to = parse_hertz(end) else fail Mistake.bad_frequency
   if from > to { fail Mistake.reversed_band }
 
-  floor = parse_decibels(lowest)
+  floor = parse_decibels(lowest).map(gain => Limit.flat(gain))
   if floor is none and lowest != "none" { fail Mistake.bad_floor }
   ceiling = parse_decibels(highest) else fail Mistake.bad_ceiling
-  Band { name, from, to, floor, ceiling }
+  Band { name, from, to, floor, ceiling: :flat(ceiling) }
 }
 
 fn parse_rate(word: Str) -> Rate? { Rate.of(try word.to_float()) }

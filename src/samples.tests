@@ -1,14 +1,22 @@
 // Bands and masks that the tests of several modules share.
 import random
-import ./mask { Band, Decibels, Hertz, Mask }
+import ./limit { Decibels, Limit }
+import ./mask { Band, Hertz, Mask }
 
 pub fn passband(from: Hertz, to: Hertz, floor: Decibels, ceiling: Decibels) -> Band {
-  Band { name: "pass", from, to, floor, ceiling }
+  Band { name: "pass", from, to, floor: :flat(floor), ceiling: :flat(ceiling) }
 }
 
 pub fn stopband(from: Hertz, to: Hertz, ceiling: Decibels) -> Band {
-  Band { name: "stop", from, to, floor: none, ceiling }
+  Band { name: "stop", from, to, floor: none, ceiling: :flat(ceiling) }
 }
+
+pub fn shaped(from: Hertz, to: Hertz, floor: Limit?, ceiling: Limit) -> Band {
+  Band { name: "shaped", from, to, floor, ceiling }
+}
+
+pub fn line(start: Decibels, end: Decibels) -> Limit { Limit.between(start, end, :linear) }
+pub fn log_line(start: Decibels, end: Decibels) -> Limit { Limit.between(start, end, :log) }
 
 pub fn lowpass() -> Mask {
   Mask(48000.0, [passband(0.0, 8000.0, -0.1, 0.1), stopband(12000.0, 24000.0, -60.0)])

@@ -26,8 +26,8 @@ pub fn judge(mask: Mask, filter: Filter) -> Verdict {
 
 pub spec fn meets(filter: Filter, band: Band, rate: Rate) -> Bool {
   every frequency in dense_grid(band, rate, filter.taps.size) {
-    filter.gain(frequency / rate) <= band.ceiling
-      and if band.floor is some(floor) { filter.gain(frequency / rate) >= floor }
+    filter.gain(frequency / rate) <= band.ceiling_at(frequency)
+      and if band.floor_at(frequency) is some(floor) { filter.gain(frequency / rate) >= floor }
   }
 }
 
@@ -53,19 +53,27 @@ spec fn is_true_reading(reading: Reading, filter: Filter, band: Band, rate: Rate
     identical(frequency, reading.frequency)
   })
     and identical(reading.gain, filter.gain(reading.frequency / rate))
-    and identical(reading.margin, room(band, reading.gain))
+    and identical(reading.margin, room(band, reading.frequency, reading.gain))
 }
 
 spec fn is_worst_margin(margin: F64, filter: Filter, band: Band, rate: Rate) -> Bool {
   grid = dense_grid(band, rate, filter.taps.size)
-  (every frequency in grid { not room(band, filter.gain(frequency / rate)) < margin })
-    and (any frequency in grid { identical(room(band, filter.gain(frequency / rate)), margin) })
+  (every frequency in grid {
+    not room(band, frequency, filter.gain(frequency / rate)) < margin
+  })
+    and (any frequency in grid {
+      identical(room(band, frequency, filter.gain(frequency / rate)), margin)
+    })
 }
 
 // What the claims mean by a margin. It's apart from `margin_of`, so that a slip there is caught.
-spec fn room(band: Band, gain: F64) -> F64 {
-  below_ceiling = band.ceiling - gain
-  if band.floor is some(floor) { min(below_ceiling, gain - floor) } else { below_ceiling }
+spec fn room(band: Band, frequency: F64, gain: F64) -> F64 {
+  below_ceiling = band.ceiling_at(frequency) - gain
+  if band.floor_at(frequency) is some(floor) {
+    min(below_ceiling, gain - floor)
+  } else {
+    below_ceiling
+  }
 }
 
 fn judge_band(band: Band, rate: Rate, filter: Filter) -> BandVerdict {
@@ -73,28 +81,28 @@ fn judge_band(band: Band, rate: Rate, filter: Filter) -> BandVerdict {
 
   readings = dense_grid(band, rate, filter.taps.size).map(frequency => {
     gain = filter.gain(frequency / rate)
-    Reading { frequency, gain, margin: margin_of(band, gain) }
+    Reading { frequency, gain, margin: margin_of(band, frequency, gain) }
   })
 
   BandVerdict {
     band,
-    passes: readings.all(reading => allows(band, reading.gain)),
+    passes: readings.all(reading => allows(band, reading.frequency, reading.gain)),
     margin: readings.map(reading => reading.margin).min() else panic("a grid has its edges"),
     tightest: tightest_of(readings),
   }
 }
 
-fn allows(band: Band, gain: F64) -> Bool {
-  (band.floor else -F64.infinity()) <= gain <= band.ceiling
+fn allows(band: Band, frequency: F64, gain: F64) -> Bool {
+  (band.floor_at(frequency) else -F64.infinity()) <= gain <= band.ceiling_at(frequency)
 }
 
 // The decibels from a gain to the band's nearer limit. It's negative outside the limits.
-fn margin_of(band: Band, gain: F64) -> F64 {
-  claim identical(result, room(band, gain))
-  claim (result >= 0.0) == allows(band, gain)
+fn margin_of(band: Band, frequency: F64, gain: F64) -> F64 {
+  claim identical(result, room(band, frequency, gain))
+  claim (result >= 0.0) == allows(band, frequency, gain)
 
-  floor = band.floor else return band.ceiling - gain
-  min(band.ceiling - gain, gain - floor)
+  floor = band.floor_at(frequency) else return band.ceiling_at(frequency) - gain
+  min(band.ceiling_at(frequency) - gain, gain - floor)
 }
 
 // The bottoms of the deepest dips in the margin, so that one ripple isn't listed several times.

@@ -1,4 +1,4 @@
-import ./samples { passband, stopband }
+import ./samples { line, passband, shaped, stopband }
 
 // Its gain is the square of cos(pi * frequency / rate).
 const smoother = Filter.mirrored([2, 1], 3, 4, 2)
@@ -24,6 +24,16 @@ test "a peak between a band's edges is found" {
   result = judge_band(stopband(1.0, 3.0, -0.001), 8.0, comb)
   expect not result.passes
   expect result.tightest[0].frequency == 2.0
+}
+
+test "each frequency is judged against the limits at that frequency" {
+  // The gain falls from 0 to -12.04 dB in a curve, which is 3.54 dB above the chord near 2.2 Hz.
+  clear = judge_band(shaped(0.0, 4.0, line(-0.5, -13.0), line(4.0, -8.0)), 12.0, smoother)
+  expect clear.passes
+  expect clear.tightest.map(reading => reading.frequency.to_fixed(1)) == ["2.2", "0.0", "4.0"]
+
+  crossed = judge_band(shaped(0.0, 4.0, none, line(1.0, -11.0)), 12.0, smoother)
+  expect not crossed.passes and crossed.margin.to_fixed(2) == "-2.54"
 }
 
 test "silence meets a stopband, and misses a passband" {
