@@ -9,6 +9,8 @@ pub type Limit = flat(Decibels) | sloped(Slope)
 pub data Slope { start: Decibels, end: Decibels, scale: Scale } where start != end
 pub type Scale = linear | log
 
+pub fn Slope.rise(self) -> F64 { @end - @start }
+
 pub fn Limit.between(start: Decibels, end: Decibels, scale: Scale) -> Limit {
   if start == end { :flat(start) } else { :sloped(Slope { start, end, scale }) }
 }
@@ -52,7 +54,7 @@ pub fn Limit.at(self, frequency: F64, from: F64, to: F64) -> Decibels {
   gain.clamp(min(start, end), max(start, end))
 }
 
-fn Scale.distance(self, from: F64, to: F64) -> F64 {
+pub fn Scale.distance(self, from: F64, to: F64) -> F64 {
   if self == :linear { return to - from }
 
   // Subtracting logarithms would lose a narrow band's digits, but a wide one's ratio can overflow.

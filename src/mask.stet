@@ -1,5 +1,5 @@
 // A mask: the highest and lowest gain that a filter may have in each frequency band.
-import ./limit { Decibels, Limit }
+import ./limit { Decibels, Limit, Scale }
 
 pub type Hertz = F64 where 0.0 <= it <= F64.max_value()
 pub type Rate = Hertz where it >= 1e-300  // Double precision can't halve a much smaller one.
@@ -13,11 +13,47 @@ pub fn Band.covers(self, frequency: F64) -> Bool { @from <= frequency <= @to }
 pub fn Band.floor_at(self, frequency: F64) -> Decibels? { (try @floor).at(frequency, @from, @to) }
 pub fn Band.ceiling_at(self, frequency: F64) -> Decibels { @ceiling.at(frequency, @from, @to) }
 
-// Whether this band needs as much gain as the other allows, or more, at a frequency that they
-// share.
-fn Band.contradicts(self, other: Band) -> Bool {
-  from = max(@from, other.from)
-  from <= min(@to, other.to) and @floor_at(from) is some(floor) and floor >= other.ceiling_at(from)
+fn Band.overlap(self, other: Band) -> (Hertz, Hertz) {
+  (max(@from, other.from), min(@to, other.to))
+}
+
+// Rounding moves a slope by far less than this, so it can neither hide that two limits meet nor
+// use up 1e-9 dB of room.
+const least_sloped_room = 5e-10
+
+// If this band needs as much gain as the other allows, or more, the frequency where that's worst.
+fn Band.clash_with(self, other: Band) -> F64? {
+  floor = try @floor
+  (from, to) = @overlap(other)
+  if from > to { return none }
+  if floor is :flat(needed) and other.ceiling is :flat(allowed) {
+    return if needed >= allowed { from } else { none }
+  }
+
+  // The room between two limits is least at an end, or else where they run parallel.
+  var places: List<F64> = [from, to]
+  if @parallel_to(other) is some(frequency) and from < frequency < to { places.push(frequency) }
+  rooms = places.map(frequency => other.ceiling_at(frequency) - floor.at(frequency, @from, @to))
+  worst = rooms.find_min_by(room => room) else panic("an overlap has ends")
+  if rooms[worst] < least_sloped_room { places[worst] } else { none }
+}
+
+// The one frequency at which this band's floor is as steep as the other's ceiling, if only one of
+// them is a log slope. It may be outside both bands.
+fn Band.parallel_to(self, other: Band) -> F64? {
+  :sloped(floor) = try @floor else return none
+  :sloped(ceiling) = other.ceiling else return none
+  if floor.scale == ceiling.scale { return none }
+
+  ((straight, straight_band), (curved, curved_band)) = if floor.scale == :linear {
+    ((floor, self), (ceiling, other))
+  } else {
+    ((ceiling, other), (floor, self))
+  }
+
+  // In this order, nothing overflows unless the answer is far outside the bands.
+  log_width = Scale.log.distance(curved_band.from, curved_band.to)
+  (straight_band.to - straight_band.from) * (curved.rise() / straight.rise() / log_width)
 }
 
 pub type Mask {
@@ -42,7 +78,11 @@ spec fn leave_room(a: Band, b: Band) -> Bool {
   }
 }
 
-pub type Refusal = above_half_rate(Band) | contradiction(needs: Band, forbids: Band) | no_floor
+pub type Refusal =
+  | above_half_rate(Band)
+  | contradiction(needs: Band, forbids: Band)  // between two flat limits
+  | sloped_contradiction(needs: Band, forbids: Band, worst: F64, rate: Rate)
+  | no_floor
 
 pub fn Refusal.message(self) -> Text {
   match self {
@@ -50,13 +90,30 @@ pub fn Refusal.message(self) -> Text {
     :no_floor => "no band has a lowest gain, so silence would meet this mask"
     :contradiction(needs, forbids) => {
       floor = needs.floor else panic("only a floor can contradict a ceiling")
-      from = max(needs.from, forbids.from)
-      to = min(needs.to, forbids.to)
+      (from, to) = needs.overlap(forbids)
       place = if from == to { "at {from} Hz" } else { "from {from} to {to} Hz" }
-      "the mask leaves no room {place}: band {needs.name} needs at least {floor} dB, "
-        + "and band {forbids.name} allows at most {forbids.ceiling} dB"
+      no_room(place, needs, "{floor}", forbids, "{forbids.ceiling}")
+    }
+    :sloped_contradiction(needs, forbids, worst, rate) => {
+      floor = needs.floor_at(worst) else panic("only a floor can contradict a ceiling")
+      (from, to) = needs.overlap(forbids)
+      place = "at {frequency_text(worst, from, to, rate)} Hz"
+      no_room(place, needs, floor.to_fixed(4), forbids, forbids.ceiling_at(worst).to_fixed(4))
     }
   }
+}
+
+fn no_room(place: Str, needs: Band, floor: Str, forbids: Band, ceiling: Str) -> Text {
+  "the mask leaves no room {place}: band {needs.name} needs at least {floor} dB, "
+    + "and band {forbids.name} allows at most {ceiling} dB"
+}
+
+// To six digits of the rate, or in full where that would leave the range or lose those digits.
+pub fn frequency_text(frequency: F64, from: Hertz, to: Hertz, rate: Rate) -> Text {
+  rounded = frequency.to_fixed((6.0 - rate.log10()).to_int_clamped(0, 100))
+  shown = rounded.to_float() else panic("a frequency prints as a number")
+  if from <= shown <= to and (shown - frequency).abs() <= 1e-5 * rate { return rounded }
+  "{frequency}"
 }
 
 pub fn Mask.new(rate: Rate, take bands: List<Band>) -> Mask {
@@ -70,8 +127,13 @@ pub fn Mask.new(rate: Rate, take bands: List<Band>) -> Mask {
 
   for band in bands {
     if band.to > rate / 2.0 { fail Refusal.above_half_rate(band) }
-    if bands.first_where(other => band.contradicts(other)) is some(other) {
-      fail Refusal.contradiction(band, other)
+    for other in bands {
+      worst = band.clash_with(other) else continue
+      if band.floor is some(:flat(_)) and other.ceiling is :flat(_) {
+        fail Refusal.contradiction(band, other)
+      }
+
+      fail Refusal.sloped_contradiction(band, other, worst, rate)
     }
   }
 

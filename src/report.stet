@@ -1,7 +1,7 @@
 // What the editor reads: the verdict, the margins and the coefficients.
 import unicode
 import ./filter { Filter }
-import ./mask { Band, Rate }
+import ./mask { Rate, frequency_text }
 import ./verdict { BandVerdict, Verdict }
 
 pub fn describe(verdict: Verdict, rate: Rate) -> Text {
@@ -43,7 +43,7 @@ fn tightest_table(results: [BandVerdict], rate: Rate) -> Text {
     for reading in result.tightest {
       rows.push([
         result.band.name,
-        frequency_text(reading.frequency, result.band, rate),
+        frequency_text(reading.frequency, result.band.from, result.band.to, rate),
         reading.gain.to_fixed(4),
         margin_text(reading.margin),
       ])
@@ -51,14 +51,6 @@ fn tightest_table(results: [BandVerdict], rate: Rate) -> Text {
   }
 
   unicode.format_table(rows, [:left, :right, :right, :right])
-}
-
-// To six digits of the rate, or in full where that would leave the band or lose those digits.
-fn frequency_text(frequency: F64, band: Band, rate: Rate) -> Text {
-  rounded = frequency.to_fixed((6.0 - rate.log10()).to_int_clamped(0, 100))
-  shown = rounded.to_float() else panic("a frequency prints as a number")
-  if band.covers(shown) and (shown - frequency).abs() <= 1e-5 * rate { return rounded }
-  "{frequency}"
 }
 
 // It's rounded down, so that it doesn't overstate the room, and the smallest miss shows as one.

@@ -1,4 +1,4 @@
-import ./mask { Mask }
+import ./mask { Band, Mask }
 import ./samples { passband, stopband }
 
 expect margin_text(0.12349) == "0.1234"
