@@ -1,11 +1,42 @@
 // The frequencies at which a band is judged.
-import ./mask { Band, Rate }
+import ./mask { Band, Hertz, Rate }
 
 const steps_per_tap = 128  // from 0 to half the sample rate
 const min_steps_per_band = 1024
+const ratio_steps_per_band = 1024
+
+// In rising order. A log slope can cross whole decades within the first of the even steps.
+pub fn dense_grid(band: Band, rate: Rate, length: Size) -> List<F64> {
+  claim result.size > 1024 and result.first() == band.from and result.last() == band.to
+  claim every frequency in result { band.from <= frequency <= band.to }
+  claim if band.has_log_slope() {
+    is_permutation(result, even_grid(band, rate, length) + ratio_grid(band.from, band.to, 1024))
+  } else {
+    identical(result, even_grid(band, rate, length))
+  }
+
+  even = even_grid(band, rate, length)
+  if not band.has_log_slope() { return even }
+  (even + ratio_grid(band.from, band.to, ratio_steps_per_band)).sorted_by(frequency => frequency)
+}
+
+// Frequencies in steps of equal ratio, from one edge to the other.
+pub fn ratio_grid(from: Hertz, to: Hertz, steps: Size) -> List<F64> {
+  require 0.0 < from <= to, steps > 0
+
+  claim result.size == steps + 1
+  claim every frequency in result { from <= frequency <= to }
+
+  List.filled_by(steps + 1, step => ratio_step(from, to, F64(step) / F64(steps)))
+}
+
+// The ratio of the edges could overflow, so each is raised to its own power.
+fn ratio_step(from: Hertz, to: Hertz, fraction: F64) -> Hertz {
+  (from.pow(1.0 - fraction) * to.pow(fraction)).clamp(from, to)
+}
 
 // Evenly spaced frequencies, from one edge of the band to the other.
-pub fn dense_grid(band: Band, rate: Rate, length: Size) -> List<F64> {
+fn even_grid(band: Band, rate: Rate, length: Size) -> List<F64> {
   claim result.size > 1024 and result.first() == band.from and result.last() == band.to
   claim every frequency in result { band.from <= frequency <= band.to }
 

@@ -13,6 +13,8 @@ pub fn Band.covers(self, frequency: F64) -> Bool { @from <= frequency <= @to }
 pub fn Band.floor_at(self, frequency: F64) -> Decibels? { (try @floor).at(frequency, @from, @to) }
 pub fn Band.ceiling_at(self, frequency: F64) -> Decibels { @ceiling.at(frequency, @from, @to) }
 
+pub fn Band.has_log_slope(self) -> Bool { @ceiling.is_log() or (@floor?.is_log() else false) }
+
 fn Band.overlap(self, other: Band) -> (Hertz, Hertz) {
   (max(@from, other.from), min(@to, other.to))
 }

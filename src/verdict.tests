@@ -1,4 +1,4 @@
-import ./samples { line, passband, shaped, stopband }
+import ./samples { line, log_line, passband, shaped, stopband }
 
 // Its gain is the square of cos(pi * frequency / rate).
 const smoother = Filter.mirrored([2, 1], 3, 4, 2)
@@ -34,6 +34,13 @@ test "each frequency is judged against the limits at that frequency" {
 
   crossed = judge_band(shaped(0.0, 4.0, none, line(1.0, -11.0)), 12.0, smoother)
   expect not crossed.passes and crossed.margin.to_fixed(2) == "-2.54"
+}
+
+test "a log slope is judged within the first of the even steps too" {
+  // It has -181 dB at 0 Hz, and a null at 7e-6 of the rate. The first even step is 2e-4.
+  notch = Filter.mirrored([(1 << 30) - 1, -(1 << 29)], 3, 32, 30)
+  result = judge_band(shaped(1e-9, 0.25, log_line(-190.0, -189.0), :flat(1.0)), 1.0, notch)
+  expect not result.passes and result.tightest[0].frequency < 1e-5
 }
 
 test "silence meets a stopband, and misses a passband" {
