@@ -14,6 +14,8 @@ const exit_output_lost: u8 = 3
 // Designs a short filter whose integer coefficients fit a frequency mask.
 // The mask has a line `rate HZ`, and lines `band NAME FROM TO LOWEST HIGHEST` in Hz and dB.
 // A stopband's LOWEST is `none`.
+// Either limit may be a slope `A:B`, a straight line from A dB at FROM to B dB at TO.
+// `A:B:log` is straight against the logarithm of frequency.
 data Options {
   mask: cli.FileOrDash,
   bits: Bits = 16,                               // the word size of a coefficient, with its sign

@@ -57,35 +57,40 @@ fn expect_pass(mask: Str, options: Str, report: Str) {
   })
 }
 
+const draft_report = """
+  PASS: the mask is met by 44 taps of 14 bits
+
+  Margins (Hz, dB)
+  band  from     to  lowest  highest  margin
+  pass     0   5000   -0.25     0.25  0.0469  ok
+  stop  8500  24000    none      -80  0.2755  ok
+
+  Tightest frequencies (Hz, dB)
+  band  frequency      gain  margin
+  pass     4501.7    0.2031  0.0469
+  pass     5000.0   -0.1747  0.0752
+  pass     1235.1   -0.1716  0.0784
+  stop    11397.2  -80.2755  0.2755
+  stop     8500.0  -80.5785  0.5784
+  stop    13331.5  -81.0145  1.0144
+
+  Coefficients (multiply each by 2^-14)
+     4    17    41    68    79    51   -23  -116
+  -168  -117    50   261   374   254  -117  -577
+  -817  -528   412  1817  3230  4115  4115  3230
+  1817   412  -528  -817  -577  -117   254   374
+   261    50  -117  -168  -116   -23    51    79
+    68    41    17     4
+
+  """
+
 test "a limit of the length that the default finds gives the same report" with scenarios {
-  report = """
-    PASS: the mask is met by 44 taps of 14 bits
+  expect_pass(draft, each("--bits 14", "--bits 14 --max-taps 44"), draft_report)
+}
 
-    Margins (Hz, dB)
-    band  from     to  lowest  highest  margin
-    pass     0   5000   -0.25     0.25  0.0469  ok
-    stop  8500  24000    none      -80  0.2755  ok
-
-    Tightest frequencies (Hz, dB)
-    band  frequency      gain  margin
-    pass     4501.7    0.2031  0.0469
-    pass     5000.0   -0.1747  0.0752
-    pass     1235.1   -0.1716  0.0784
-    stop    11397.2  -80.2755  0.2755
-    stop     8500.0  -80.5785  0.5784
-    stop    13331.5  -81.0145  1.0144
-
-    Coefficients (multiply each by 2^-14)
-       4    17    41    68    79    51   -23  -116
-    -168  -117    50   261   374   254  -117  -577
-    -817  -528   412  1817  3230  4115  4115  3230
-    1817   412  -528  -817  -577  -117   254   374
-     261    50  -117  -168  -116   -23    51    79
-      68    41    17     4
-
-    """
-
-  expect_pass(draft, each("--bits 14", "--bits 14 --max-taps 44"), report)
+test "slopes with equal ends give the report of flat limits" with scenarios {
+  mask = "rate 48000\nband pass 0 5000 -0.25:-0.25 0.25\nband stop 8500 24000 none -80:-80:log\n"
+  expect_pass(mask, "--bits 14", draft_report)
 }
 
 test "a highpass is found at its own length in a short word" with scenarios {
@@ -255,5 +260,48 @@ test "a limit that nothing fits before rounding fails, with the closest attempt"
   with_tool(() => {
     expect run_command("- --bits 14 --max-taps 30", input: draft)
       == CommandResult { exit_code: 1, stdout, stderr }
+  })
+}
+
+fn expect_refusal(bands: Str, message: Str) {
+  with_tool(() => {
+    expect run_command("-", input: "rate 48000\n{bands}") == refused(message)
+  })
+}
+
+test "a slope that clashes is refused at its worst, with both limits there" with scenarios {
+  expect_refusal(
+    "band need 1000 16000 -20:0:log 6\nband cap 1000 16000 none -15:1\n",
+    "the mask leaves no room at 6762.6 Hz: band need needs at least -6.2121 dB, "
+      + "and band cap allows at most -8.8532 dB",
+  )
+}
+
+test "a slope that clashes with a flat limit is refused in the same form" with scenarios {
+  expect_refusal(
+    "band pass 0 9000 -10 1\nband skirt 8000 12000 none 0:-40\n",
+    "the mask leaves no room at 9000.0 Hz: band pass needs at least -10.0000 dB, "
+      + "and band skirt allows at most -10.0000 dB",
+  )
+}
+
+test "a log slope from 0 Hz is refused" with scenarios {
+  expect_refusal(
+    "band tilt 0 8000 -1:-7:log 1\n",
+    "line 2: a `log` slope needs a band that starts above 0 Hz",
+  )
+}
+
+test "a slope at a single frequency is refused" with scenarios {
+  expect_refusal(
+    "band pass 0 8000 -1 1\nband tone 12000 12000 none -20:-30\n",
+    "line 3: a slope needs a band whose edges differ",
+  )
+}
+
+test "the help describes slopes" with scenarios {
+  with_tool(() => {
+    help = run_command("--help").stdout
+    expect help.contains("`A:B`") and help.contains("`A:B:log`")
   })
 }

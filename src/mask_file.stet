@@ -1,5 +1,5 @@
 // Reads the text in which an editor writes a mask. README.md shows the format.
-import ./limit { Decibels, Limit }
+import ./limit { Decibels, Limit, Scale }
 import ./mask { Band, Hertz, Mask, Rate }
 
 pub table Mistake | message: Str {
@@ -10,6 +10,10 @@ pub table Mistake | message: Str {
   reversed_band   | "the band ends before it starts"
   bad_floor       | "the lowest gain must be `none`, or a number of decibels from -200 to 200"
   bad_ceiling     | "the highest gain must be a number of decibels from -200 to 200"
+  bad_slope       | "a slope must be `A:B` or `A:B:log`"
+  bad_slope_end   | "each end of a slope must be a number of decibels from -200 to 200"
+  no_width        | "a slope needs a band whose edges differ"
+  log_from_zero   | "a `log` slope needs a band that starts above 0 Hz"
 }
 
 pub type Unreadable = bad_line(number: Int, mistake: Mistake) | no_rate
@@ -54,10 +58,26 @@ fn parse_band(name: Str, start: Str, end: Str, lowest: Str, highest: Str) -> Ban
   to = parse_hertz(end) else fail Mistake.bad_frequency
   if from > to { fail Mistake.reversed_band }
 
-  floor = parse_decibels(lowest).map(gain => Limit.flat(gain))
+  floor = parse_limit(lowest, from, to)
   if floor is none and lowest != "none" { fail Mistake.bad_floor }
-  ceiling = parse_decibels(highest) else fail Mistake.bad_ceiling
-  Band { name, from, to, floor, ceiling: :flat(ceiling) }
+  ceiling = parse_limit(highest, from, to) else fail Mistake.bad_ceiling
+  Band { name, from, to, floor, ceiling }
+}
+
+// Returns none for a word that's neither a gain nor meant as a slope.
+fn parse_limit(word: Str, from: Hertz, to: Hertz) -> Limit? {
+  (first, second, scale) = match word.split(':').list() {
+    [gain] => return :flat(try parse_decibels(gain))
+    [first, second] => (first, second, Scale.linear)
+    [first, second, "log"] => (first, second, Scale.log)
+    else => fail Mistake.bad_slope
+  }
+
+  start = parse_decibels(first) else fail Mistake.bad_slope_end
+  end = parse_decibels(second) else fail Mistake.bad_slope_end
+  if from == to { fail Mistake.no_width }
+  if scale == :log and from == 0.0 { fail Mistake.log_from_zero }
+  Limit.between(start, end, scale)
 }
 
 fn parse_rate(word: Str) -> Rate? { Rate.of(try word.to_float()) }

@@ -1,4 +1,4 @@
-import ./samples { passband, stopband }
+import ./samples { line, log_line, passband, shaped, stopband }
 
 test "reads bands among comments, blank lines and tabs, with the rate anywhere" {
   parsed = parse(
@@ -22,8 +22,32 @@ expect parse("band a 1 0 -1 1") fails Unreadable.bad_line(1, :reversed_band)
 expect parse("band a 0 1 -201 1") fails Unreadable.bad_line(1, :bad_floor)
 expect parse("band a 0 1 -1 none") fails Unreadable.bad_line(1, :bad_ceiling)
 
+expect parse_line("band shaped 1 2 -3:-4e1:log +1:.5")
+  == :band(shaped(1.0, 2.0, log_line(-3.0, -40.0), line(1.0, 0.5)))
+
+expect parse_line("band pass 1 2 -1:-1.0 1:1:log") == parse_line("band pass 1 2 -1 1")
+
+fn expect_refused_as_either_limit(edges: Str, limit: Str, mistake: Mistake) {
+  expect parse("\nband a {edges} {limit} 200") fails Unreadable.bad_line(2, mistake)
+  expect parse("\nband a {edges} none {limit}") fails Unreadable.bad_line(2, mistake)
+}
+
+test "a slope of any other form is refused" {
+  limit = each("1:2:lin", "1:2:LOG", "1:2:", "1:2:3", "1:2:log:log", "log:1:2")
+  expect_refused_as_either_limit("1 2", limit, :bad_slope)
+}
+
+test "each end of a slope is a number from -200 to 200" {
+  limit = each(":", "1:", ":1", "1:log", "none:1", "1:none", "-201:0", "0:201:log", "0:NaN")
+  expect_refused_as_either_limit("1 2", limit, :bad_slope_end)
+}
+
+test "a slope that its band can't have is refused, even if its ends are equal" {
+  expect_refused_as_either_limit("1 1", each("1:2", "1:2:log", "1:1", "1:1:log"), :no_width)
+  expect_refused_as_either_limit(each("0 1", "-0 1"), each("1:2:log", "1:1:log"), :log_from_zero)
+}
+
 test "a band reads back as it was written" (drawn: Band) {
-  if drawn.ceiling is :sloped(_) or drawn.floor is some(:sloped(_)) { return }
   floor = drawn.floor.map(gain => "{gain}") else "none"
   expect parse_line("band a {drawn.from} {drawn.to} {floor} {drawn.ceiling}")
     == :band(Band { ..drawn, name: "a" })
