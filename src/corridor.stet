@@ -3,8 +3,9 @@
 // An amplitude is a gain with a sign, as a ratio. Ripple is measured in units of the room that the
 // mask leaves, so that in any band 0 is on target and 1 is on a limit.
 import math { pi, tau }
+import ./frequencies { ratio_grid }
 import ./linear { add_scaled }
-import ./mask { Mask }
+import ./mask { Band, Hertz, Mask }
 
 const steps_per_tap = 32  // from 0 to half the sample rate
 const min_steps_between_edges = 64
@@ -19,6 +20,15 @@ const floor_slack = 1.0 - 1e-14
 pub data Span { low: F64, high: F64 }
 
 fn Span.middle(self) -> F64 { (@low + @high) / 2.0 }
+
+// How far off the middle an amplitude is, from -1 on the low limit to 1 on the high one.
+fn Span.lean_of(self, amplitude: F64) -> F64 { (amplitude - @middle()) / (@high - @middle()) }
+
+// The amplitude with this lean. Ripple is divided by the room that's left, so some always is.
+fn Span.at_lean(self, lean: F64) -> F64 {
+  least_room = @high * (1.0 - floor_slack) / 4.0
+  (@middle() + lean * (@high - @middle())).clamp(@low + least_room, @high - least_room)
+}
 
 // The frequency is in cycles per sample.
 pub data Point { frequency: F64, limits: Span, target: Span }
@@ -92,18 +102,33 @@ pub fn Corridor.with_crests_of(self, half: [F64]) -> Corridor {
 
   response = @response(half)
   var added = @added
+  if @mask.has_slope() {
+    // A swing comes nearest to a sloping limit on its flank, and not at its top.
+    added.append(@crests(i => @points[i].ripple_above(response[i])))
+    added.append(@crests(i => @points[i].ripple_below(response[i])))
+  } else {
+    added.append(@crests(i => response[i]))
+    added.append(@crests(i => -response[i]))
+  }
+
+  Corridor(@mask, @length, added)
+}
+
+// The frequencies at which a height peaks, given that height at each point's index.
+fn Corridor.crests(self, height: fn(Int) -> F64) -> List<F64> {
+  var crests = List<F64>()
   for i in 1..@points.size - 1 {
-    (rise, fall) = (response[i] - response[i - 1], response[i] - response[i + 1])
-    if rise * fall <= 0.0 { continue }
+    (rise, fall) = (height(i) - height(i - 1), height(i) - height(i + 1))
+    if rise <= 0.0 or fall <= 0.0 { continue }
 
     // The top of the parabola through this point and its neighbors.
     middle = @points[i].frequency
     (before, after) = (middle - @points[i - 1].frequency, @points[i + 1].frequency - middle)
     lean = rise * after.powi(2) - fall * before.powi(2)
-    added.push(middle + lean / (2.0 * (rise * after + fall * before)))
+    crests.push(middle + lean / (2.0 * (rise * after + fall * before)))
   }
 
-  Corridor(@mask, @length, added)
+  crests
 }
 
 // Every band's edges, and the points between them, including any that were added.
@@ -115,10 +140,17 @@ fn grid(mask: Mask, length: Length, added: [F64]) -> List<Point> {
 
   var points: List<Point> = [edge_point(mask, edges[0])]
   for i in 1..edges.size {
-    left = edge_point(mask, edges[i - 1])
+    left = points[points.size - 1]
     right = edge_point(mask, edges[i])
-    limits = limits_over(mask, edges[i - 1], edges[i])
-    points.append(points_between(left, right, limits, length, added))
+    stretch = Stretch(mask, edges[i - 1], edges[i])
+    frequencies = frequencies_between(left, right, length, added + stretch.ratio_steps())
+    points.append(
+      if stretch.bands.any(band => band.has_slope()) {
+        stretch.sloped_points(left, right, frequencies)
+      } else {
+        stretch.flat_points(left, right, frequencies)
+      }
+    )
     points.push(right)
   }
 
@@ -126,25 +158,12 @@ fn grid(mask: Mask, length: Length, added: [F64]) -> List<Point> {
 }
 
 fn edge_point(mask: Mask, edge: F64) -> Point {
-  limits = limits_over(mask, edge, edge)
+  limits = Stretch(mask, edge, edge).limits_at(edge)
   target = Span { low: limits.middle(), high: limits.middle() }
   Point { frequency: edge / mask.rate, limits, target }
 }
 
-fn points_between(
-  left: Point,
-  right: Point,
-  limits: Span,
-  length: Length,
-  added: [F64],
-) -> List<Point> {
-  // The target reaches to those of both edges. If it jumped where two bands meet, no filter could
-  // follow it, and the ripple would stay near 1 at any length.
-  target = Span {
-    low: min(limits.middle(), min(left.target.low, right.target.low)),
-    high: max(limits.middle(), max(left.target.high, right.target.high)),
-  }
-
+fn frequencies_between(left: Point, right: Point, length: Length, added: [F64]) -> List<F64> {
   width = right.frequency - left.frequency
   wanted = (2.0 * width * F64(steps_per_tap) * F64(length)).ceil()
   steps = max(wanted.to_int() else panic("a width is under 1"), min_steps_between_edges)
@@ -156,19 +175,67 @@ fn points_between(
 
   frequencies.append(added.filter(frequency => left.frequency < frequency < right.frequency))
   frequencies.sort_by(frequency => frequency)
-  frequencies.map(frequency => Point { frequency, limits, target })
+  frequencies
 }
 
-// The amplitudes that are allowed by every band that covers all of this range.
-fn limits_over(mask: Mask, from: F64, to: F64) -> Span {
-  var high = gap_headroom * amplitude_of(mask.top), low = -F64.infinity()
+// A range in hertz, and the bands that cover all of it.
+type Stretch { mask: read Mask, from: Hertz, to: Hertz, bands: List<read Band> }
+
+fn Stretch.new(mask: Mask, from: Hertz, to: Hertz) -> Stretch {
+  var bands = List<read Band>()
   for band in mask.bands {
-    if not (band.covers(from) and band.covers(to)) { continue }
-    high = min(high, amplitude_of(min(band.ceiling_at(from), mask.top)))
-    if band.floor_at(from) is some(floor) { low = max(low, amplitude_of(floor) * floor_slack) }
+    if band.covers(from) and band.covers(to) { bands.push(band) }
+  }
+
+  Stretch { mask, from, to, bands }
+}
+
+// Near 0 Hz, a log slope can turn faster than the usual points would show.
+fn Stretch.ratio_steps(self) -> List<F64> {
+  if not @bands.any(band => band.has_log_slope()) { return [] }
+  ratio_grid(@from, @to, min_steps_between_edges).map(hertz => hertz / @mask.rate)
+}
+
+// The amplitudes that all of its bands allow.
+fn Stretch.limits_at(self, hertz: F64) -> Span {
+  var high = gap_headroom * amplitude_of(@mask.top), low = -F64.infinity()
+  for band in @bands {
+    high = min(high, amplitude_of(min(band.ceiling_at(hertz), @mask.top)))
+    if band.floor_at(hertz) is some(floor) { low = max(low, amplitude_of(floor) * floor_slack) }
   }
 
   Span { low: max(low, -high), high }
+}
+
+// The target reaches to those of both edges. If it jumped where two bands meet, no filter could
+// follow it, and the ripple would stay near 1 at any length.
+fn Stretch.flat_points(self, left: Point, right: Point, frequencies: [F64]) -> List<Point> {
+  limits = @limits_at(@from)
+  target = Span {
+    low: min(limits.middle(), min(left.target.low, right.target.low)),
+    high: max(limits.middle(), max(left.target.high, right.target.high)),
+  }
+
+  frequencies.map(frequency => Point { frequency, limits, target })
+}
+
+// Further along, an edge's target may be outside the limits. So here the target leans as far as
+// that one at the edge, and less and less away from it, which leaves more room for rounding.
+fn Stretch.sloped_points(self, left: Point, right: Point, frequencies: [F64]) -> List<Point> {
+  left_lean = @limits_at(@from).lean_of(left.target.middle())
+  right_lean = @limits_at(@to).lean_of(right.target.middle())
+  frequencies.map(frequency => {
+    hertz = (frequency * @mask.rate).clamp(@from, @to)  // It can round to just outside.
+    limits = @limits_at(hertz)
+    progress = (hertz - @from) / (@to - @from)
+    (from_left, from_right) = (left_lean * (1.0 - progress), right_lean * progress)
+    target = Span {
+      low: limits.at_lean(min(0.0, min(from_left, from_right))),
+      high: limits.at_lean(max(0.0, max(from_left, from_right))),
+    }
+
+    Point { frequency, limits, target }
+  })
 }
 
 fn amplitude_of(decibels: F64) -> F64 { 10.0.pow(decibels / 20.0) }

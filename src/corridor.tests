@@ -1,5 +1,9 @@
 import ./filter { Filter }
-import ./samples { lowpass, passband, random_mask, staircase, stopband }
+import ./samples {
+  line, lowpass, passband, random_mask, random_sloped_mask, shaped, staircase, stopband,
+}
+
+fn limits_over(mask: Mask, from: F64, to: F64) -> Span { Stretch(mask, from, to).limits_at(from) }
 
 test "where bands overlap or touch, the tightest limits apply" {
   expect limits_over(staircase(), 15.0, 15.0).low.is_near(0.98855, 1e-5)
@@ -25,6 +29,18 @@ test "capping lowers only the ceilings that are over 6 dB above every floor" {
     == Span { ..limits_over(loose, 22.0, 22.0), high: amplitude_of(5.0) }
   expect limits_over(loose.capped(), 27.0, 27.0).high == 2.0 * amplitude_of(5.0)
   expect lowpass().capped() == lowpass()
+}
+
+test "the hold and the cap count a slope's higher end, and the cap bends a slope" {
+  mask = Mask(100.0, [shaped(0.0, 40.0, line(-30.0, -10.0), line(-20.0, 20.0))])
+  expect limits_over(mask, 45.0, 45.0).high == 20.0
+  expect limits_over(mask.capped(), 10.0, 10.0).high == amplitude_of(-10.0)
+  expect limits_over(mask.capped(), 30.0, 30.0).high == amplitude_of(-4.0)
+}
+
+test "a target keeps some room, however hard it leans between close limits" {
+  limits = Span { low: 1.0 - 1e-10, high: 1.0 }
+  expect limits.low < limits.at_lean(each(-1.0, 1.0) * (1.0 - 1e-9)) < limits.high
 }
 
 test "the grid rises from 0 to half the rate, with a ripple of 1 on each limit" {
@@ -57,7 +73,7 @@ test "crests between the points are found" (half: [i8; 6]) {
 
 // The exchange's tests measure ripple by the corridor, so they rely on this one.
 test "the corridor has just the room that the mask leaves" (seed: u64) {
-  mask = random_mask(seed)
+  mask = each(random_mask(seed), random_sloped_mask(seed))
   highest = mask.bands.map(band => band.ceiling.higher_end()).max() else panic("a mask has a band")
   for point in Corridor(mask, 9).points {
     hertz = point.frequency * mask.rate

@@ -3,7 +3,9 @@ import random
 import ./filter { Filter }
 import ./limit { Limit }
 import ./mask { Band }
-import ./samples { lowpass, passband, random_mask, staircase, stopband }
+import ./samples {
+  log_line, lowpass, passband, random_mask, random_sloped_mask, shaped, staircase, stopband,
+}
 
 test "with bits to spare, rounding costs no taps" {
   design = fit(each(lowpass(), staircase()), each(24, 53), 255)
@@ -30,6 +32,17 @@ fn tightly_covered_mask(seed: u64) -> Mask {
 // to raise --bits when no word is long enough.
 test "a length that's said to fit before rounding passes in the longest word" (seed: u64) {
   design = fit(tightly_covered_mask(seed), 53, 70)
+  expect design.verdict.passes() and design.unrounded_length == design.verdict.filter.taps.size
+}
+
+test "a length that's said to fit a sloped mask passes in the longest word" (seed: u64) {
+  design = fit(random_sloped_mask(seed), 53, 255)
+  expect design.verdict.passes() and design.unrounded_length == design.verdict.filter.taps.size
+}
+
+test "a steep log slope hides no crest from the design near 0 Hz" {
+  band = shaped(0.00019, 0.462, log_line(-129.8367, -13.1812), log_line(-125.6841, 1.3427))
+  design = fit(Mask(2.0, [band]), 53, 255)
   expect design.verdict.passes() and design.unrounded_length == design.verdict.filter.taps.size
 }
 

@@ -13,6 +13,7 @@ pub fn Band.covers(self, frequency: F64) -> Bool { @from <= frequency <= @to }
 pub fn Band.floor_at(self, frequency: F64) -> Decibels? { (try @floor).at(frequency, @from, @to) }
 pub fn Band.ceiling_at(self, frequency: F64) -> Decibels { @ceiling.at(frequency, @from, @to) }
 
+pub fn Band.has_slope(self) -> Bool { @ceiling is :sloped(_) or @floor is some(:sloped(_)) }
 pub fn Band.has_log_slope(self) -> Bool { @ceiling.is_log() or (@floor?.is_log() else false) }
 
 fn Band.overlap(self, other: Band) -> (Hertz, Hertz) {
@@ -143,6 +144,8 @@ pub fn Mask.new(rate: Rate, take bands: List<Band>) -> Mask {
   top = bands.map(band => band.ceiling.higher_end()).max() else panic("a mask has a band")
   Mask { rate, bands, top }
 }
+
+pub fn Mask.has_slope(self) -> Bool { @bands.any(band => band.has_slope()) }
 
 // The same mask, for a design that goes no more than 6 dB above its highest floor in any band.
 pub fn Mask.capped(self) -> Mask {

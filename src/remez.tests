@@ -1,6 +1,6 @@
 import random
 import ./mask { Mask }
-import ./samples { lowpass, passband, random_mask, staircase, stopband }
+import ./samples { lowpass, passband, random_mask, random_sloped_mask, staircase, stopband }
 
 // By the alternation theorem, no filter of the same length has less ripple than this one reaches on
 // alternate sides, at one more point than it has free coefficients.
@@ -40,6 +40,11 @@ type ShortLength = Int where 1 <= it <= 40
 
 test "any mask gets the least ripple" (seed: u64, length: ShortLength) {
   corridor = Corridor(random_mask(seed), length)
+  expect is_optimal(corridor, minimize_ripple(corridor))
+}
+
+test "a sloped mask gets the least ripple" (seed: u64, length: ShortLength) {
+  corridor = Corridor(random_sloped_mask(seed), length)
   expect is_optimal(corridor, minimize_ripple(corridor))
 }
 

@@ -1,6 +1,6 @@
 // Bands and masks that the tests of several modules share.
 import random
-import ./limit { Decibels, Limit }
+import ./limit { Decibels, Limit, Scale }
 import ./mask { Band, Hertz, Mask }
 
 pub fn passband(from: Hertz, to: Hertz, floor: Decibels, ceiling: Decibels) -> Band {
@@ -50,4 +50,32 @@ pub fn random_mask(seed: u64) -> Mask {
   if rng.below(3) == 0 { edge += 20.0 * rng.float() }
   if rng.below(2) == 0 { bands.push(stopband(0.0, edge, 0.0)) }
   Mask(2.0 * edge, bands)
+}
+
+// A passband that tilts, between skirts that touch it or start a little way off. The lower skirt
+// reaches down through as many as eight decades, and a loose ceiling may overlap them all.
+pub fn random_sloped_mask(seed: u64) -> Mask {
+  var rng = random.new(seed)
+  from = 0.2 + 0.15 * rng.float()
+  to = from + 0.05 + 0.25 * rng.float()
+  (ripple, tilt) = (10.0.pow(0.5 - 1.5 * rng.float()), 12.0 * rng.float() - 6.0)
+  scale = Scale.all[rng.below(2)]
+  floor = Limit.between(-ripple, tilt - ripple, scale)
+  ceiling = Limit.between(ripple, tilt + ripple, scale)
+
+  rise = Limit.between(-20.0 - 50.0 * rng.float(), ripple, Scale.all[rng.below(2)])
+  fall = Limit.between(tilt + ripple, -20.0 - 30.0 * rng.float(), Scale.all[rng.below(2)])
+  corner = to + 0.15 + 0.15 * rng.float()
+  var bands: List<Band> = [
+    shaped(10.0.pow(-2.0 - 6.0 * rng.float()), from - 0.03 * F64(rng.below(2)), none, rise),
+    shaped(from, to, floor, ceiling),
+    shaped(to, corner, none, fall),
+    shaped(corner, 1.0, none, line(fall.end(), -20.0 - 50.0 * rng.float())),
+  ]
+
+  if rng.below(2) == 0 {
+    bands.push(shaped(0.0, 1.0, none, line(7.0, 20.0 * rng.float() + 7.0)))
+  }
+
+  Mask(2.0, bands)
 }
