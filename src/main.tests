@@ -263,6 +263,99 @@ test "a limit that nothing fits before rounding fails, with the closest attempt"
   })
 }
 
+test "a report shows slopes, and the nearer limit at each tightest frequency" with scenarios {
+  mask = """
+    rate 48000
+    band pass 0 4000 -0.5 0.25
+    band skirt 8000 20000 -2.5:-11.5 -0.5:-9
+    band top 20000 24000 none -10:-11.5
+    """
+
+  report = """
+    PASS: the mask is met by 3 taps of 5 bits
+
+    Margins (Hz, dB)
+    band    from     to      lowest    highest  margin
+    pass       0   4000        -0.5       0.25  0.0522  ok
+    skirt   8000  20000  -2.5:-11.5    -0.5:-9  0.6964  ok
+    top    20000  24000        none  -10:-11.5  0.4506  ok
+
+    Tightest frequencies (Hz, dB)
+    band   frequency      gain     limit  margin
+    pass      4000.0   -0.4477   -0.5000  0.0522
+    pass         0.0    0.0000    0.2500  0.2500
+    skirt     8000.0   -1.8035   -2.5000  0.6964
+    skirt    12500.0   -4.4301   -3.6875  0.7426
+    skirt    19578.1  -10.1424  -11.1836  1.0411
+    top      20000.0  -10.4506  -10.0000  0.4506
+    top      24000.0  -12.0412  -11.5000  0.5411
+
+    Coefficients (multiply each by 2^-4)
+    3  10  3
+
+    """
+
+  expect_pass(mask, "--bits 5", report)
+}
+
+test "a report shows log slopes" with scenarios {
+  mask = """
+    rate 48000
+    band pass 0 2000 -0.25 0.25
+    band tilt 8000 20000 -2.25:-10.75:log 0.25:-8.25:log
+    """
+
+  report = """
+    PASS: the mask is met by 3 taps of 5 bits
+
+    Margins (Hz, dB)
+    band  from     to            lowest         highest  margin
+    pass     0   2000             -0.25            0.25  0.1382  ok
+    tilt  8000  20000  -2.25:-10.75:log  0.25:-8.25:log  0.2993  ok
+
+    Tightest frequencies (Hz, dB)
+    band  frequency      gain     limit  margin
+    pass     2000.0   -0.1117   -0.2500  0.1382
+    tilt    20000.0  -10.4506  -10.7500  0.2993
+    tilt     8000.0   -1.8035   -2.2500  0.4464
+    tilt    12808.6   -4.6512   -4.1162  0.5349
+
+    Coefficients (multiply each by 2^-4)
+    3  10  3
+
+    """
+
+  expect_pass(mask, "--bits 5", report)
+}
+
+test "a slope that isn't met shows which limit is missed at each edge" with scenarios {
+  stdout = """
+    FAIL: the mask is not met by 1 tap of 2 bits
+
+    Margins (Hz, dB)
+    band  from    to   lowest    highest   margin
+    tilt   100  3400  0.25:-1  0.75:-0.5  -0.5000  FAIL
+
+    Tightest frequencies (Hz, dB)
+    band  frequency    gain    limit   margin
+    tilt    3400.00  0.0000  -0.5000  -0.5000
+    tilt     100.00  0.0000   0.2500  -0.2500
+
+    Coefficients (multiply each by 2^0)
+    1
+
+    """
+
+  stderr = "maskfit: found no fit up to length 1. "
+    + "None fits before rounding either, so raise --max-taps.\n"
+  with_tool(() => {
+    expect run_command(
+      "- --bits 2 --max-taps 1",
+      input: "rate 8000\nband tilt 100 3400 0.25:-1 0.75:-0.5\n",
+    ) == CommandResult { exit_code: 1, stdout, stderr }
+  })
+}
+
 fn expect_refusal(bands: Str, message: Str) {
   with_tool(() => {
     expect run_command("-", input: "rate 48000\n{bands}") == refused(message)

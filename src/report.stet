@@ -1,8 +1,8 @@
 // What the editor reads: the verdict, the margins and the coefficients.
 import unicode
 import ./filter { Filter }
-import ./mask { Rate, frequency_text }
-import ./verdict { BandVerdict, Verdict }
+import ./mask { Band, Rate, frequency_text }
+import ./verdict { BandVerdict, Reading, Verdict }
 
 pub fn describe(verdict: Verdict, rate: Rate) -> Text {
   filter = verdict.filter
@@ -38,19 +38,34 @@ fn margin_table(results: [BandVerdict]) -> Text {
 }
 
 fn tightest_table(results: [BandVerdict], rate: Rate) -> Text {
-  var rows: List<List<Text>> = [["band", "frequency", "gain", "margin"]]
+  shows_limits = results.any(result => result.band.has_slope())
+  var heading: List<Text> = ["band", "frequency", "gain", "margin"]
+  if shows_limits { heading.insert(3, "limit") }
+
+  var rows: List<List<Text>> = [heading]
   for result in results {
+    band = result.band
     for reading in result.tightest {
-      rows.push([
-        result.band.name,
-        frequency_text(reading.frequency, result.band.from, result.band.to, rate),
+      var row: List<Text> = [
+        band.name,
+        frequency_text(reading.frequency, band.from, band.to, rate),
         reading.gain.to_fixed(4),
         margin_text(reading.margin),
-      ])
+      ]
+
+      if shows_limits { row.insert(3, nearer_limit(band, reading).to_fixed(4)) }
+      rows.push(row)
     }
   }
 
-  unicode.format_table(rows, [:left, :right, :right, :right])
+  unicode.format_table(rows, [:left, :right, :right, :right, :right])
+}
+
+// The limit that the margin is measured to. A tie goes to the ceiling.
+fn nearer_limit(band: Band, reading: Reading) -> F64 {
+  ceiling = band.ceiling_at(reading.frequency)
+  floor = band.floor_at(reading.frequency) else return ceiling
+  if reading.gain - floor < ceiling - reading.gain { floor } else { ceiling }
 }
 
 // It's rounded down, so that it doesn't overstate the room, and the smallest miss shows as one.

@@ -1,5 +1,5 @@
-import ./mask { Band, Mask }
-import ./samples { passband, stopband }
+import ./mask { Mask }
+import ./samples { line, passband, shaped, stopband }
 
 expect margin_text(0.12349) == "0.1234"
 expect margin_text(-1e-15) == "-0.0001"
@@ -33,6 +33,14 @@ test "a report names the band that fails" {
     1  2  1
 
     """
+}
+
+test "the nearer limit is the one at that frequency, and the highest on a tie" {
+  band = shaped(0.0, 4.0, line(0.0, -8.0), line(2.0, -2.0))
+  (gain, limit) = each((9.0, 0.0), (-2.0, 0.0), (-2.001, -4.0), (-F64.infinity(), -4.0))
+  reading = Reading { frequency: 2.0, gain, margin: 0.0 }
+  expect nearer_limit(band, reading) == limit
+  expect nearer_limit(Band { ..band, floor: none }, reading) == 0.0
 }
 
 fn tightest_frequencies(band: Band, rate: Rate) -> List<Text> {
