@@ -1,10 +1,10 @@
 import math { pi, tau }
 import random
 import ./filter { Filter }
-import ./limit { Limit }
+import ./limit { Limit, Scale }
 import ./mask { Band }
 import ./samples {
-  log_line, lowpass, passband, random_mask, random_sloped_mask, shaped, staircase, stopband,
+  line, log_line, lowpass, passband, random_mask, random_sloped_mask, shaped, staircase, stopband,
 }
 
 test "with bits to spare, rounding costs no taps" {
@@ -307,4 +307,59 @@ test "the default's pass is given even where the design finds no fit before roun
   mask = held_mask(seed)
   usual = fit(mask, 2, low_default, default_limit: low_default).verdict
   expect_default_pass_or_own_search(mask, 2, usual.filter.taps.size, usual)
+}
+
+test "a limit gives the default's pass on a sloped mask too" (
+  seed: u64,
+  bits: TinyBits,
+  limit: LowLimit,
+) {
+  (mask, _) = solved_sloped_mask(seed, 8)
+  usual = fit(mask, bits, low_default, default_limit: low_default).verdict
+  expect_default_pass_or_own_search(mask, bits, each(limit, usual.filter.taps.size), usual)
+}
+
+// Each transition gets a ceiling that runs from one band's to the next, lifted to clear the filter.
+fn solved_sloped_mask(seed: u64, bits: Bits) -> (Mask, Filter) {
+  (mask, known) = solved_mask(seed, bits)
+  var bands = mask.bands
+  for i in 1..mask.bands.size {
+    (before, after) = (mask.bands[i - 1], mask.bands[i])
+    (start, end) = (before.ceiling.end(), after.ceiling.start())
+    scale = Scale.all[Int(seed % 2)]
+    chord = shaped(before.to, after.from, none, Limit.between(start, end, scale))
+    lift = 0.4 - judge(Mask(1.0, [chord, passband(0.0, 0.0, -1.0, 1.0)]), known).bands[0].margin
+    bands.push(Band { ..chord, ceiling: Limit.between(start + lift, end + lift, scale) })
+  }
+
+  (Mask(1.0, bands), known)
+}
+
+test "a sloped mask that a known filter meets is met by one that's no longer" (
+  seed: u64,
+  bits: RoomyBits,
+) {
+  (mask, known) = solved_sloped_mask(seed, bits)
+  expect_no_longer_than(known, mask)
+}
+
+test "a skirt of slopes takes no more taps than a hundred steps for each did" {
+  mask = Mask(80e6, [
+    passband(0.0, 8.3e6, -1.0, 0.0),
+    stopband(8.3e6, 9e6, 0.0),
+    shaped(9e6, 11e6, none, line(0.0, -20.0)),
+    shaped(11e6, 20e6, none, line(-20.0, -28.0)),
+    shaped(20e6, 30e6, none, line(-28.0, -40.0)),
+    stopband(30e6, 40e6, -40.0),
+  ])
+
+  verdict = fit(mask, 24, 255).verdict
+  expect verdict.passes() and verdict.filter.taps.size <= 35
+  expect fit(mask, 24, verdict.filter.taps.size).verdict == verdict
+}
+
+test "a pink slope over two decades takes at most 145 taps" {
+  pink = shaped(200.0, 20000.0, log_line(-0.25, -20.25), log_line(0.25, -19.75))
+  verdict = fit(Mask(48000.0, [pink]), 24, 255).verdict
+  expect verdict.passes() and verdict.filter.taps.size <= 145
 }

@@ -1,4 +1,4 @@
-import ./samples { lowpass, passband, random_mask, staircase, stopband }
+import ./samples { lowpass, passband, random_mask, random_sloped_mask, staircase, stopband }
 
 test "bisection finds the length that trying each in turn does" {
   mask = random_mask(u64(each(0..30)))
@@ -36,7 +36,7 @@ test "a limit that's far too low for a deep stopband is ruled out" {
 type ShortLength = Int where 1 <= it <= 40
 
 test "a limit is never ruled out if something fits, held or not" (seed: u64, limit: ShortLength) {
-  mask = random_mask(seed)
+  mask = each(random_mask(seed), random_sloped_mask(seed))
   var survey = Survey(mask), unheld = Survey(mask.with_gaps_open())
   if survey.rules_out(limit) {
     expect survey.shortest_fit(limit) is none and unheld.shortest_fit(limit) is none
