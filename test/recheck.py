@@ -24,6 +24,9 @@ LOUD_HIGHPASS = [(0, 400, None, 20), (500, 1000, 59, 61)]
 NOTCH = [(0, 400, -1, 1), (500, 500, None, -50), (600, 1000, -1, 1)]
 LOOSE = [(0, 300, -1, 200), (600, 1000, None, -40)]
 STAIRCASE = [(0, 1000, None, 0), (0, 100, None, -50), (100, 200, None, -20), (300, 600, -1, 0)]
+SKIRT = [(0, 200, -1, 0), (200, 280, "-1:-30", 0), (230, 1000, None, "0:-120")]
+PINK = [(10, 830, "-0.25:-19.5:log", "0.25:-19:log")]
+DEEP_RISE = [(0.01, 300, None, "-150:0:log"), (350, 1000, "-1:-4", "1:-1:log")]
 
 
 def amplitude(taps, frequency):
@@ -46,8 +49,16 @@ def gain_range(taps, frequency):
     return decibels(found - noise) - 1e-12, decibels(found + noise) + 1e-12
 
 
-def margin_range(band, least_gain, most_gain):
-    _, _, floor, ceiling = band
+def limit_at(band, limit, frequency):
+    if not isinstance(limit, str):
+        return limit
+    first, second, *log = limit.split(":")
+    start, end, at = (math.log(hertz) if log else hertz for hertz in (*band[:2], frequency))
+    return float(first) + (float(second) - float(first)) * (at - start) / (end - start)
+
+
+def margin_range(band, frequency, least_gain, most_gain):
+    floor, ceiling = (limit_at(band, limit, frequency) for limit in band[2:])
     if floor is None:
         return ceiling - most_gain, ceiling - least_gain
     least = min(ceiling - most_gain, least_gain - floor)
@@ -59,28 +70,47 @@ def grid(band, steps):
     return [start + (end - start) * i / steps for i in range(steps + 1)]
 
 
+def ratio_grid(band, steps):
+    """The frequencies that a log slope adds between the band's edges."""
+    start, end, *limits = band
+    if not any(str(limit).endswith(":log") for limit in limits):
+        return []
+    return [start * (end / start) ** (i / steps) for i in range(1, steps)]
+
+
 def is_rounded_down(shown, least, most):
     return least - PLACE <= float(shown) <= most
+
+
+def check_nearer_limit(band, frequency, gain, shown):
+    floor, ceiling = (limit_at(band, limit, frequency) for limit in band[2:])
+    nearer = floor if floor is not None and gain - floor < ceiling - gain else ceiling
+    assert abs(float(shown) - nearer) <= PLACE / 2 + 1e-12, (shown, nearer)
 
 
 def check_band(taps, band, row, tightest):
     """Holds a band's rows to their last printed place, on the grid that README.md describes."""
     start, end, _, _ = band
     *limits, margin, outcome = row
-    assert tuple(None if word == "none" else float(word) for word in limits) == band, row
+    assert limits == [str(word).lower() for word in band], row
 
     frequencies = grid(band, max(1024, math.ceil((end - start) / RATE * 256 * len(taps))))
+    frequencies = sorted(frequencies + ratio_grid(band, 1024))
     gains = [gain_range(taps, frequency) for frequency in frequencies]
-    least, most = zip(*(margin_range(band, *gain) for gain in gains))
+    least, most = zip(*(margin_range(band, at, *gain) for at, gain in zip(frequencies, gains)))
     assert is_rounded_down(margin, min(least), min(most)), (row, min(least), min(most))
     assert outcome == ("ok" if min(least) >= 0 else "FAIL"), row
 
-    assert 1 <= len(tightest) <= 3 and tightest[0][2] == margin, tightest
-    assert tightest == sorted(tightest, key=lambda reading: float(reading[2])), tightest
+    assert 1 <= len(tightest) <= 3 and tightest[0][-1] == margin, tightest
+    assert tightest == sorted(tightest, key=lambda reading: float(reading[-1])), tightest
     places = []
-    for frequency, gain, room in tightest:
-        at = min(range(len(frequencies)), key=lambda i: abs(frequencies[i] - float(frequency)))
-        assert abs(frequencies[at] - float(frequency)) <= 0.005 + 1e-9, frequency
+    for frequency, gain, *limit, room in tightest:
+        # Steps of equal ratio can be finer than the printed frequency.
+        near = [i for i, at in enumerate(frequencies) if abs(at - float(frequency)) <= 0.005 + 1e-9]
+        assert near, frequency
+        at = min(near, key=lambda i: least[i])
+        if limit:
+            check_nearer_limit(band, frequencies[at], gains[at][0], limit[0])
         assert gains[at][0] - PLACE / 2 <= float(gain) <= gains[at][1] + PLACE / 2, gain
         assert is_rounded_down(room, least[at], most[at]), (room, least[at], most[at])
         assert least[at] <= min(most[max(at - 1, 0) : at + 2]), f"{frequency} isn't at a dip"
@@ -97,9 +127,10 @@ def check_band(taps, band, row, tightest):
 def check_between_points(taps, band, row):
     """A peak can fall between the grid's points, so another grid only has to agree roughly."""
     *_, margin, outcome = row
-    gains = [decibels(amplitude(taps, frequency)) for frequency in grid(band, OTHER_STEPS)]
-    found, _ = margin_range(band, min(gains), max(gains))
-    both_null = band[3] - min(float(margin), found) < NULL_GAIN
+    frequencies = grid(band, OTHER_STEPS) + ratio_grid(band, OTHER_STEPS)
+    gains = [decibels(amplitude(taps, frequency)) for frequency in frequencies]
+    found = min(margin_range(band, at, gain, gain)[0] for at, gain in zip(frequencies, gains))
+    both_null = limit_at(band, band[3], band[0]) - min(float(margin), found) < NULL_GAIN
     assert abs(float(margin) - found) < 0.01 or both_null, (row, found)
     assert (outcome == "ok") == (found >= 0), (row, found)
 
@@ -130,6 +161,8 @@ def check(bands, bits, max_taps=255, passes=True):
     rows, readings = rows_of(margins), rows_of(tightest)
     assert [row[0] for row in rows] == names, run
     assert {reading[0] for reading in readings} == set(names), run
+    has_slope = any(isinstance(limit, str) for band in bands for limit in band)
+    assert all(len(reading) == (5 if has_slope else 4) for reading in readings), run
     assert all(row[-1] == "ok" for row in rows) == passes, run
     for band, (name, *row) in zip(bands, rows):
         check_band(taps, band, row, [reading[1:] for reading in readings if reading[0] == name])
@@ -146,3 +179,7 @@ check(LOUD_HIGHPASS, bits=10)
 check(NOTCH, bits=8)
 check(LOOSE, bits=16)
 check(STAIRCASE, bits=16)
+check(SKIRT, bits=12)
+check(SKIRT, bits=16, max_taps=20, passes=False)
+check(PINK, bits=24)
+check(DEEP_RISE, bits=32)
