@@ -25,20 +25,45 @@ fn Band.overlap(self, other: Band) -> (Hertz, Hertz) {
 const least_sloped_room = 5e-10
 
 // If this band needs as much gain as the other allows, or more, the frequency where that's worst.
-fn Band.clash_with(self, other: Band) -> F64? {
+// It's inline because it's asked of every pair of bands, and few of them overlap.
+inline fn Band.clash_with(self, other: Band) -> F64? {
+  claim if result is none { leave_room(self, other) and leave_room_at_ends(self, other) }
+  claim if surely_agree(self, other) { result is none }
+
+  if @from > other.to or other.from > @to { return none }
   floor = try @floor
-  (from, to) = @overlap(other)
-  if from > to { return none }
   if floor is :flat(needed) and other.ceiling is :flat(allowed) {
-    return if needed >= allowed { from } else { none }
+    return if needed >= allowed { max(@from, other.from) } else { none }
+  }
+
+  @sloped_clash_with(other)
+}
+
+fn Band.sloped_clash_with(self, other: Band) -> F64? {
+  require @from <= other.to, other.from <= @to
+
+  claim if result is some(worst) {
+    @covers(worst) and other.covers(worst) and @room_under(other, worst) < 1e-9
+  } else {
+    leave_room_at_ends(self, other)
   }
 
   // The room between two limits is least at an end, or else where they run parallel.
-  var places: List<F64> = [from, to]
-  if @parallel_to(other) is some(frequency) and from < frequency < to { places.push(frequency) }
-  rooms = places.map(frequency => other.ceiling_at(frequency) - floor.at(frequency, @from, @to))
-  worst = rooms.find_min_by(room => room) else panic("an overlap has ends")
-  if rooms[worst] < least_sloped_room { places[worst] } else { none }
+  (from, to) = @overlap(other)
+  var worst: F64 = if @room_under(other, to) < @room_under(other, from) { to } else { from }
+  if @parallel_to(other) is some(frequency) and from < frequency < to {
+    if @room_under(other, frequency) < @room_under(other, worst) { worst = frequency }
+  }
+
+  if @room_under(other, worst) < least_sloped_room { worst } else { none }
+}
+
+// The decibels from this band's floor up to the other's ceiling.
+fn Band.room_under(self, other: Band, frequency: F64) -> F64 {
+  claim not result.is_nan()
+  claim if result > 0.0 { leave_room_at(self, other, frequency) }
+
+  other.ceiling_at(frequency) - (@floor_at(frequency) else -F64.infinity())
 }
 
 // The one frequency at which this band's floor is as steep as the other's ceiling, if only one of
@@ -64,19 +89,41 @@ pub type Mask {
   pub readonly bands: List<Band>,
   pub readonly top: Decibels,  // the most that the design lets any band have
 }
-  // At no frequency does one band's floor reach another's ceiling, or its own.
+  // No floor reaches a ceiling, even its own band's: anywhere if both are flat, and otherwise at
+  // the ends of their overlap. Between those, the prover can't follow a slope, so tests cover it.
   claim every a in @bands {
-    every b in @bands { leave_room(a, b) }
+    every b in @bands { leave_room(a, b) and leave_room_at_ends(a, b) }
   }
   claim every band in @bands { band.to <= @rate / 2.0 }
   claim every band in @bands {
     if band.floor is some(floor) { floor.higher_end() < @top }
   }
 
+// It says nothing of a slope.
 spec fn leave_room(a: Band, b: Band) -> Bool {
   every frequency: F64 {
     if a.covers(frequency) and b.covers(frequency) and a.floor is some(:flat(floor)) {
       if b.ceiling is :flat(ceiling) { floor < ceiling }
+    }
+  }
+}
+
+spec fn leave_room_at_ends(a: Band, b: Band) -> Bool {
+  leave_room_at(a, b, max(a.from, b.from)) and leave_room_at(a, b, min(a.to, b.to))
+}
+
+spec fn leave_room_at(a: Band, b: Band, frequency: F64) -> Bool {
+  if a.covers(frequency) and b.covers(frequency) and a.floor_at(frequency) is some(floor) {
+    floor < b.ceiling_at(frequency)
+  }
+}
+
+// Flat limits need any room at all, and others 1e-9 dB, at each frequency that they share.
+spec fn surely_agree(a: Band, b: Band) -> Bool {
+  if a.floor is some(:flat(_)) and b.ceiling is :flat(_) { return leave_room(a, b) }
+  every frequency: F64 {
+    if a.covers(frequency) and b.covers(frequency) and a.floor_at(frequency) is some(floor) {
+      b.ceiling_at(frequency) - floor >= 1e-9
     }
   }
 }
@@ -121,23 +168,24 @@ pub fn frequency_text(frequency: F64, from: Hertz, to: Hertz, rate: Rate) -> Tex
 
 pub fn Mask.new(rate: Rate, take bands: List<Band>) -> Mask {
   claim if succeeds { result.rate == rate and identical(result.bands, old bands) }
-  claim succeeds
-    == ((every a in old bands {
-      every b in old bands { leave_room(a, b) }
-    })
-      and (every band in old bands { band.to <= rate / 2.0 })
-      and (any band in old bands { band.floor is not none }))
+  spec is_usable = (every band in old bands { band.to <= rate / 2.0 })
+    and (any band in old bands { band.floor is not none })
+  claim if succeeds { is_usable }
+  spec agree = every a in old bands {
+    every b in old bands { surely_agree(a, b) }
+  }
+
+  claim if is_usable and agree { succeeds }
 
   for band in bands {
     if band.to > rate / 2.0 { fail Refusal.above_half_rate(band) }
-    for other in bands {
-      worst = band.clash_with(other) else continue
-      if band.floor is some(:flat(_)) and other.ceiling is :flat(_) {
-        fail Refusal.contradiction(band, other)
-      }
-
-      fail Refusal.sloped_contradiction(band, other, worst, rate)
+    other = bands.first_where(rival => band.clash_with(rival) is not none) else continue
+    worst = band.clash_with(other) else panic("these bands clash")
+    if band.floor is some(:flat(_)) and other.ceiling is :flat(_) {
+      fail Refusal.contradiction(band, other)
     }
+
+    fail Refusal.sloped_contradiction(band, other, worst, rate)
   }
 
   if bands.all(band => band.floor is none) { fail Refusal.no_floor }
