@@ -18,7 +18,7 @@ None.
 ## Other rules
 - Bands that share an edge overlap, so a passband and a stopband that meet at one frequency are refused.
 - A lowest gain that equals a highest gain is refused. So a mask can't ask for exactly 0 dB at 0 Hz, only for a narrow range around it.
-- Where either limit slopes, room of under 5e-10 dB counts as none.
+- Where either limit slopes, room of under 5e-10 dB counts as none. Limits are compared at the frequencies that double precision can hold, which could only hide a clash below 1e-315 Hz.
 - If several pairs of limits clash, the refusal names the first band in the file whose lowest gain does, and the first band that it clashes with. Where a slope clashes equally all along, it names one end of the overlap.
 - The frequency in a refusal for a slope is printed like a tightest frequency, and in full if rounding would put it outside either band. The two limits are those at the frequency before it's rounded.
 - `A:A` and `A:A:log` are refused wherever another slope would be. Elsewhere they're the flat limit `A`, so they add no `limit` column and no frequencies to the grid.

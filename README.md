@@ -46,6 +46,35 @@ A margin is the distance to the band's nearer limit, and is negative outside it.
 
 It exits with 0 for PASS, 1 for FAIL, 2 if the mask or an option is refused, and 3 if the output couldn't be written.
 
+### Slopes
+
+Either limit may be `A:B`, which is A dB at the band's lower edge, B dB at its upper edge, and a straight line in dB between them. `A:B:log` is straight against the logarithm of frequency. A band's two limits may take different forms. masks/skirt.mask has three slopes, and takes 34 taps at 24 bits. This is a smaller example:
+
+    rate 48000
+    band pass 0    2000  -0.25            0.25
+    band tilt 8000 20000 -2.25:-10.75:log 0.25:-8.25:log
+
+At 5 bits, its report has these tables:
+
+    Margins (Hz, dB)
+    band  from     to            lowest         highest  margin
+    pass     0   2000             -0.25            0.25  0.1382  ok
+    tilt  8000  20000  -2.25:-10.75:log  0.25:-8.25:log  0.2993  ok
+
+    Tightest frequencies (Hz, dB)
+    band  frequency      gain     limit  margin
+    pass     2000.0   -0.1117   -0.2500  0.1382
+    tilt    20000.0  -10.4506  -10.7500  0.2993
+    tilt     8000.0   -1.8035   -2.2500  0.4464
+    tilt    12808.6   -4.6512   -4.1162  0.5349
+
+- A mask with any slope gets the column `limit`. It's the nearer limit at that frequency, or the highest on a tie.
+- Each frequency is judged against the limits there. A band with a `log` slope is judged on its even grid, and also on 1,024 steps of equal ratio.
+- Each end is from -200 to 200. A slope needs a band whose edges differ, and `log` needs one that starts above 0 Hz. In such a band, `A:A` and `A:A:log` are the flat limit `A`.
+- A lowest gain that touches or crosses a highest gain anywhere is refused. If either slopes, the message gives the frequency where they clash worst, and room of under 1e-9 dB may count as none.
+
+The next three sections hold for slopes too.
+
 ### The length limit
 
 If a run at the default limit passes with N taps, the same mask and word size pass at every `--max-taps` from N to 255, with the same report. The promise stops at 255: a higher limit can give another filter, and one that's only found under a higher limit may not be found at its own length. It says nothing of a limit under N, or of a mask that the default fails. The integer search isn't exhaustive, so a shorter filter may exist, and FAIL doesn't show that the mask is impossible.
@@ -56,7 +85,7 @@ A fit of 150 taps takes under a second, and one of 1,000 about a minute. If the 
 
 ### Where no band applies
 
-The gain there isn't judged, but the design holds it to 6 dB above the mask's highest limit. That can double the taps. At 24 bits this mask takes 83 without its last line, and 36 with it, since one band over all frequencies lifts the hold to its own ceiling:
+The gain there isn't judged, but the design holds it to 6 dB above the mask's highest limit, counting a slope's higher end. That can double the taps. At 24 bits this mask takes 83 without its last line, and 36 with it, since one band over all frequencies lifts the hold to its own ceiling:
 
     rate 2
     band pass 0.3   0.32  -1    1
@@ -72,22 +101,25 @@ Before rounding, a design has the least worst ripple that its length allows, or 
 The proofs cover every run that finishes. They don't rule out a panic in the numerical code, and they stop before the verdict is turned into text.
 
 - The filter that is judged is exactly symmetric and no longer than `--max-taps`, and every coefficient fits `--bits`.
-- It passes just when its computed gain is within every band's limits at every frequency of that band's grid.
-- A grid runs from one edge of its band to the other, and never leaves it. At sample rates from 1e-20 to 1e20 Hz, no step is wider than 1/1024 of the band, or than the rate divided by 256 times the taps, give or take 1e-13 of the rate for rounding.
+- It passes just when its computed gain is within every band's limits at every frequency of that band's grid. For a slope, those are the limits computed at that frequency.
+- A slope is exactly its two numbers at its band's edges, and never goes beyond them. That it's straight in between is only tested.
+- A grid runs from one edge of its band to the other, and never leaves it. At sample rates from 1e-20 to 1e20 Hz, no step is wider than 1/1024 of the band, or than the rate divided by 256 times the taps, give or take 1e-13 of the rate for rounding. A `log` slope keeps all those frequencies, and adds 1,025 within the band. That they're in equal ratio, and in order, is only tested.
 - The verdict has a row for each of the mask's bands, in order. A row is ok just when the filter meets that band, and its margin is that band's worst on the grid.
 - Each of a row's one to three tightest frequencies is on the grid, with the gain and margin that are computed there. The first has the band's margin, unless that is NaN.
 - From the length that it found to fit before rounding, the search skips none, and it fails only after trying `--max-taps`. If the integers that it found at some length pass, are within `--max-taps` once their end zeros are dropped, and have a ripple that the design measures as within the limits, they're the ones returned. That it starts at the right length and finds good integers is only tested.
 - Under a limit below 255, it also searches up to 255, unless it has ruled out a fit. If that search passes within the limit, its verdict is the one returned. That this search starts where the default's does, and that a fit is rightly ruled out, are only tested.
-- A mask is refused if, at any frequency, one band's lowest gain reaches any band's highest. The design can only be given a mask that wasn't refused. Bands that agree are accepted, as long as they end by half the sample rate and one has a lowest gain.
+- A mask is refused if, at any frequency, a flat lowest gain reaches a flat highest gain. If either slopes, it's refused if they meet at an end of their overlap. That it's refused when they only meet in between is only tested. The design can only be given a mask that wasn't refused.
+- Bands that agree are accepted, as long as they end by half the sample rate and one has a lowest gain. Where either limit slopes, that's proved for limits that are computed to keep 1e-9 dB of room.
 - The command designs for the mask and options that it read, and prints the report of that design. Apart from `--help`, it exits with 0 only for a pass, with 1 only for a failure, and with 2 just when no design was tried. That it reads a good mask, and doesn't refuse it, is only tested.
 
 ## What's only tested
 
 - The gain's formula, in double precision. Nothing is claimed between grid points, where a null can hide from a very low floor.
-- That the grid's steps are all equal, and their width at more extreme rates.
-- That the exchange reaches the least ripple, by the alternation theorem on random masks, with stopbands down to -200 dB and up to 70 taps.
-- That a length which fits before rounding passes in a 53-bit word, on random masks with a tight ceiling over all their bands.
-- That a lower limit gives the default's pass, and otherwise what its own search finds, on random masks in short words and on a few extreme ones. Ruling out a fit assumes that the gain keeps one sign in all bands that have a floor, as the design does.
+- A slope's formula, and finding where two limits clash worst. Random pairs of every form are moved until they cross, touch or keep 1e-9 dB, as measured by a separate search.
+- That the even grid's steps are all equal, and their width at more extreme rates.
+- That the exchange reaches the least ripple, by the alternation theorem on random masks, with stopbands down to -200 dB and up to 70 taps, and on sloped masks up to 40 taps.
+- That a length which fits before rounding passes in a 53-bit word, on random masks with a tight ceiling over all their bands, and on sloped ones.
+- That a lower limit gives the default's pass, and otherwise what its own search finds, on random flat and sloped masks in short words and on a few extreme ones. Ruling out a fit assumes that the gain keeps one sign in all bands that have a floor, as the design does.
 - That the search for integers is never worse than plain rounding.
-- That the filter is short. At 24 bits it has exactly the least possible length on random Dolph-Chebyshev masks. At 12 bits or more, a random mask that's drawn around a known filter is met by one that's no longer, even after its limits are loosened. In shorter words only fixed masks are tested, and a known filter can be missed.
-- Reading the mask, choosing the second and third tightest frequencies, and printing. test/recheck.py judges the printed integers again by a separate calculation, and holds every printed margin, gain and frequency to its last place.
+- That the filter is short. At 24 bits it has exactly the least possible length on random Dolph-Chebyshev masks. At 12 bits or more, a random mask that's drawn around a known filter is met by one that's no longer, even after its limits are loosened, or with slopes across its transitions. In shorter words only fixed masks are tested, and a known filter can be missed.
+- Reading the mask, choosing the second and third tightest frequencies, and printing. test/recheck.py judges the printed integers again by a separate calculation, and holds every printed margin, gain, limit and frequency to its last place.
