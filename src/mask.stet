@@ -25,6 +25,7 @@ pub fn Band.ceiling_at(self, frequency: F64) -> Decibels {
 
 // A slope is exactly its two numbers at the band's edges, and never goes beyond them.
 spec fn is_on(limit: Limit, band: Band, frequency: F64, gain: F64) -> Bool {
+  opaque
   match limit {
     :flat(level) => gain == level
     :sloped(Slope { start, end, .. }) => (start <= gain <= end or end <= gain <= start)

@@ -39,6 +39,7 @@ pub spec fn has_true_rows(verdict: Verdict, mask: Mask) -> Bool {
 }
 
 spec fn is_true_row(row: BandVerdict, filter: Filter, band: Band, rate: Rate) -> Bool {
+  opaque
   identical(row.band, band)
     and row.passes == meets(filter, band, rate)
     and row.passes == (row.margin >= 0.0)
