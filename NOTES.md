@@ -14,25 +14,28 @@ None.
 8. No printed filter, passing or failing, is longer than `--max-taps`.
 9. A slope is exactly my two numbers at its band's edges, and never goes beyond them in between.
 10. A mask with only flat limits gets the answer that it got before there were slopes, and no slower.
+11. With `--unity`, the coefficients of every printed filter, passing or failing, add up to exactly one at the printed scale.
+12. Without `--unity`, every mask gets the answer that it got before there was that option, and no slower.
 
 ## Other rules
 - Bands that share an edge overlap, so a passband and a stopband that meet at one frequency are refused.
-- A lowest gain that equals a highest gain is refused. So a mask can't ask for exactly 0 dB at 0 Hz, only for a narrow range around it.
+- A lowest gain that equals a highest gain is refused. So a mask can't ask for exactly 0 dB at 0 Hz, only for a narrow range around it. That's what `--unity` is for.
+- `--unity` refuses a band that covers 0 Hz unless 0 dB is strictly between its limits there, by however little. Every other refusal comes first.
 - Where either limit slopes, room of under 5e-10 dB counts as none. Limits are compared at the frequencies that double precision can hold, which could only hide a clash below 1e-315 Hz.
 - If several pairs of limits clash, the refusal names the first band in the file whose lowest gain does, and the first band that it clashes with. Where a slope clashes equally all along, it names one end of the overlap.
 - The frequency in a refusal for a slope is printed like a tightest frequency, and in full if rounding would put it outside either band. The two limits are those at the frequency before it's rounded.
 - `A:A` and `A:A:log` are refused wherever another slope would be. Elsewhere they're the flat limit `A`, so they add no `limit` column and no frequencies to the grid.
-- All passbands have one polarity, though opposite ones could shorten a notch filter.
+- All passbands have one polarity, though opposite ones could shorten a notch filter. With `--unity`, 0 Hz has that polarity too.
 - The verdict is on the grid alone, so a null between its points doesn't fail a band.
-- Where no band applies, the gain isn't judged, and the design still holds it to 6 dB above the mask's highest limit. A slope counts by its higher end.
+- Where no band applies, the gain isn't judged, and the design still holds it to 6 dB above the mask's highest limit. A slope counts by its higher end, and with `--unity`, 0 dB counts as a limit.
 - A mask beyond double precision is tried, not refused. Its verdict is true of the computed gain, but the advice on FAIL can be wrong.
 - Where rule 7 doesn't apply, a run goes by its own attempts, up to `--max-taps`. So it can pass with a shorter filter than the default's, or fail with another filter.
 - A limit that nothing fits fails quickly only if the run can show that no real coefficients meet the bands. If just the hold of 6 dB keeps it from fitting, or the mask is beyond double precision, it can take as long as the default's.
 - A limit is from -200 to 200 dB, and a sample rate is at least 1e-300 Hz. Like the 53-bit word, these come from double precision.
-- The scale is the finest power of two at which the rounded design fits the word.
+- The scale is the finest power of two at which the rounded design fits the word. With `--unity` it's never coarser than 2^0, or 2^-1 at an even length, since no integers would add up to one. So a mask with more gain than the word can hold at that scale fails, and the advice is to raise `--bits`.
 - A length counts as fitting before rounding only if the crests between the design's own points fit too. They may take a tenth of the room that's left for rounding.
 - Odd and even lengths are both tried. Zeros at the filter's ends are dropped.
-- If a ceiling is over 6 dB above the mask's highest floor, each length is also designed with such ceilings lowered to that. A sloping floor counts by its higher end, and a sloping ceiling is lowered only where it's over. The verdict is always on the mask as written.
+- If a ceiling is over 6 dB above the mask's highest floor, each length is also designed with such ceilings lowered to that. With `--unity`, 0 dB counts as a floor. A sloping floor counts by its higher end, and a sloping ceiling is lowered only where it's over. The verdict is always on the mask as written.
 - On FAIL, the attempt within `--max-taps` that has the least ripple is printed, and standard error says which option to raise.
 - A printed margin is rounded down to 0.0001 dB.
 - Up to three tightest frequencies are listed for each band, each from a different ripple. Two dips with under 0.000001 dB of rise between them count as one.
