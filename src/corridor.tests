@@ -38,6 +38,16 @@ test "the hold and the cap count a slope's higher end, and the cap bends a slope
   expect limits_over(mask.capped(), 30.0, 30.0).high == amplitude_of(-4.0)
 }
 
+test "with unity, the hold and the cap count 0 dB as a limit" {
+  quiet = Mask(100.0, [passband(10.0, 20.0, -41.0, -39.0)]).with_unity()
+  expect limits_over(quiet, 5.0, 5.0).high == 2.0
+  expect quiet.capped() == quiet
+
+  loose = Mask(100.0, [passband(10.0, 20.0, -41.0, 20.0)]).with_unity()
+  expect limits_over(loose, 5.0, 5.0).high == 20.0
+  expect limits_over(loose.capped(), 15.0, 15.0).high == amplitude_of(6.0)
+}
+
 test "a target keeps some room, however hard it leans between close limits" {
   limits = Span { low: 1.0 - 1e-10, high: 1.0 }
   expect limits.low < limits.at_lean(each(-1.0, 1.0) * (1.0 - 1e-9)) < limits.high

@@ -108,7 +108,8 @@ fn Band.parallel_to(self, other: Band) -> F64? {
 pub type Mask {
   pub readonly rate: Rate,
   pub readonly bands: List<Band>,
-  pub readonly top: Decibels,  // the most that the design lets any band have
+  pub readonly top: Decibels,           // the most that the design lets any band have
+  pub readonly is_unity: Bool = false,  // whether the gain at 0 Hz has to be exactly 0 dB
 }
   // No floor reaches a ceiling, even its own band's: anywhere if both are flat, and otherwise at
   // the ends of their overlap. Between those, the prover can't follow a slope, so tests cover it.
@@ -154,11 +155,14 @@ pub type Refusal =
   | contradiction(needs: Band, forbids: Band)  // between two flat limits
   | sloped_contradiction(needs: Band, forbids: Band, worst: F64, rate: Rate)
   | no_floor
+  | no_room_for_unity(Band)
 
 pub fn Refusal.message(self) -> Text {
   match self {
     :above_half_rate(band) => "band {band.name} ends above half the sample rate"
     :no_floor => "no band has a lowest gain, so silence would meet this mask"
+    :no_room_for_unity(band) =>
+      "--unity needs room around 0 dB at 0 Hz, and band {band.name} leaves none"
     :contradiction(needs, forbids) => {
       floor = needs.floor else panic("only a floor can contradict a ceiling")
       (from, to) = needs.overlap(forbids)
@@ -214,17 +218,31 @@ pub fn Mask.new(rate: Rate, take bands: List<Band>) -> Mask {
   Mask { rate, bands, top }
 }
 
+// The same mask, for a filter that passes a steady level unchanged.
+pub fn Mask.with_unity(self) -> Mask {
+  if @bands.first_where(band => not band.has_room_for_unity()) is some(band) {
+    fail Refusal.no_room_for_unity(band)
+  }
+
+  Mask { ..self, top: max(@top, 0.0), is_unity: true }
+}
+
+fn Band.has_room_for_unity(self) -> Bool {
+  @from > 0.0 or (@floor?.start() else -F64.infinity()) < 0.0 < @ceiling.start()
+}
+
 pub fn Mask.has_slope(self) -> Bool { @bands.any(band => band.has_slope()) }
 
 // The same mask, for a design that goes no more than 6 dB above its highest floor in any band.
+// Unity counts as a floor of 0 dB.
 pub fn Mask.capped(self) -> Mask {
   highest =
     @bands.filter_map(band => band.floor?.higher_end()).max() else panic("a mask has a floor")
-  Mask { ..self, top: min(@top, highest + 6.0) }
+  Mask { ..self, top: min(@top, (if @is_unity { max(highest, 0.0) } else { highest }) + 6.0) }
 }
 
 // The same mask, with the highest ceiling there is wherever it had no band.
 pub fn Mask.with_gaps_open(self) -> Mask {
   cover = Band { name: "all", from: 0.0, to: @rate / 2.0, floor: none, ceiling: :flat(200.0) }
-  Mask { rate: @rate, bands: @bands + [cover], top: 200.0 }
+  Mask { ..self, bands: @bands + [cover], top: 200.0 }
 }

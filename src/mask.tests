@@ -156,3 +156,30 @@ test "limits that meet anywhere are refused at their worst, and 1e-9 dB of room 
       and plain_room(needs, forbids, worst).is_near(room, 1e-11)
   }
 }
+
+test "unity is refused for the first band that leaves no room around 0 dB at 0 Hz" {
+  tight = each(
+    stopband(0.0, 5.0, 0.0),
+    stopband(-0.0, 0.0, -0.5),
+    passband(0.0, 5.0, 0.0, 1.0),
+    passband(0.0, 5.0, -1.0, -0.0),
+    shaped(0.0, 5.0, line(0.0, -6.0), :flat(1.0)),
+    shaped(0.0, 5.0, none, line(0.0, 6.0)),
+  )
+
+  mask = Mask(100.0, [pass, tight, Band { ..tight, name: "later" }])
+  expect mask.with_unity() fails Refusal.no_room_for_unity(tight)
+}
+
+test "unity needs only a hair of room, and only at 0 Hz" {
+  band = each(
+    passband(0.0, 5.0, -1e-300, 1e-300),
+    passband(1e-300, 5.0, -60.0, -50.0),
+    shaped(0.0, 5.0, line(-1.0, -9.0), line(1.0, -7.0)),
+    shaped(0.0, 5.0, line(-1.0, 7.0), line(1.0, 9.0)),
+  )
+
+  mask = Mask(100.0, [band]).with_unity()
+  expect mask.bands == [band] and mask.is_unity
+  expect mask.capped().is_unity and mask.with_gaps_open().is_unity
+}
