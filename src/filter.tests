@@ -24,3 +24,26 @@ test "the gain is the size of a tone that has passed through the filter" (
 
   expect (10.0.pow(filter.gain(frequency) / 20.0) - real.hypot(imaginary)).abs() < 1e-12
 }
+
+expect Filter.unity([8, 3], 5, 5, 5).taps == [3, 8, 10, 8, 3]
+expect Filter.unity([5, -1], 6, 5, 5).taps == [-1, 5, 12, 12, 5, -1]
+expect Filter.unity([1, 0], 5, 2, 0).without_end_zeros() == Filter.unity([1], 3, 2, 0)
+
+test "no middle tap is given that would overflow the word, or be a fraction" {
+  expect middle_for_unity([7, 1], 5, 5, 5) is none
+  expect middle_for_unity([], 1, 8, 0) == 1 and middle_for_unity([], 1, 8, -1) is none
+  expect middle_for_unity([], 2, 8, 1) == 1 and middle_for_unity([], 2, 8, 0) is none
+}
+
+test "taps may add up to more than an Int holds" {
+  outer = List.filled(4095, 1 << 51)
+  expect middle_for_unity(outer, 8192, 53, 64) == 1 << 51
+  expect middle_for_unity(outer, 8192, 53, 65) is none
+}
+
+test "a unity filter's gain at 0 Hz is exactly 0 dB, even where a float would round its sum" {
+  big = (1 << 52) - 1
+  filter = Filter.unity([-big, -big, -big, big, big, big], 13, 53, 1)
+  expect Filter.mirrored(filter.taps[6..], 13, 53, 1).gain(0.0) != 0.0
+  expect filter.gain(0.0) == 0.0
+}
