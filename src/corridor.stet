@@ -3,6 +3,7 @@
 // An amplitude is a gain with a sign, as a ratio. Ripple is measured in units of the room that the
 // mask leaves, so that in any band 0 is on target and 1 is on a limit.
 import math { pi, tau }
+import ./filter { middle_count }
 import ./frequencies { ratio_grid }
 import ./linear { add_scaled }
 import ./mask { Band, Hertz, Mask }
@@ -48,11 +49,14 @@ pub fn Point.ripple(self, amplitude: F64) -> F64 {
 
 pub type Length = Int where it >= 1
 
-// waves[k][i] is the amplitude at points[i] from a 1 in the kth pair of taps from the middle.
+// The free taps run from the middle of the filter to its end. With unity, the middle one isn't
+// free: it's whatever brings the sum to 1, so every design has that gain at 0 Hz.
+// waves[k][i] is what a 1 in the kth free pair of taps adds to the amplitude at points[i].
 pub type Corridor {
   pub readonly length: Length,
   pub readonly points: List<Point>,
   pub readonly waves: List<List<F64>>,
+  pub readonly base: List<F64>,  // the amplitude at each point when every free tap is 0
   mask: Mask,
   added: List<F64>,  // the frequencies of points beyond the usual ones
 }
@@ -61,13 +65,28 @@ pub fn Corridor.new(mask: Mask, length: Length, added: [F64] = []) -> Corridor {
   claim result.length == length
 
   points = grid(mask, length, added)
-  waves = List.filled_by((length + 1) / 2, pair => {
+  var waves = List.filled_by((length + 1) / 2, pair => {
     distance = F64(pair) + if length % 2 == 0 { 0.5 } else { 0.0 }
     tap_count = if distance == 0.0 { 1.0 } else { 2.0 }
     points.map(point => tap_count * (tau * point.frequency * distance).cos())
   })
 
-  Corridor { length, points, waves, mask, added }
+  var base = List.filled(points.size, 0.0)
+  if mask.is_unity {
+    // What a pair of taps adds to the sum, the middle gives up.
+    add_scaled(edit base, 1.0 / F64(middle_count(length)), waves.remove(0))
+    for edit wave in waves { add_scaled(edit wave, -2.0, base) }
+  }
+
+  Corridor { length, points, waves, base, mask, added }
+}
+
+pub fn Corridor.is_unity(self) -> Bool { @mask.is_unity }
+
+// All the taps from the middle outward, given the free ones.
+pub fn Corridor.half_of(self, free: [F64]) -> List<F64> {
+  if not @is_unity() { return free }
+  [(1.0 - 2.0 * free.sum()) / F64(middle_count(@length))] + free
 }
 
 pub fn Corridor.at_length(self, length: Length) -> Corridor { Corridor(@mask, length, @added) }
@@ -77,13 +96,20 @@ pub fn Corridor.is_in_band(self, point: Point) -> Bool {
   @mask.bands.any(band => band.from / @mask.rate <= point.frequency <= band.to / @mask.rate)
 }
 
-// The amplitude at each point, of the filter whose taps from the middle outward are `half`.
-pub fn Corridor.response(self, half: [F64]) -> List<F64> {
-  require half.size == @waves.size
-
-  var response = List.filled(@points.size, 0.0)
-  for pair, tap in half { add_scaled(edit response, tap, @waves[pair]) }
+// The amplitude at each point, of the filter that has these free taps.
+pub fn Corridor.response(self, free: [F64]) -> List<F64> {
+  var response = @effect_of(free)
+  if @is_unity() { add_scaled(edit response, 1.0, @base) }
   response
+}
+
+// What a change to the free taps adds to the amplitude at each point.
+pub fn Corridor.effect_of(self, change: [F64]) -> List<F64> {
+  require change.size == @waves.size
+
+  var effect = List.filled(@points.size, 0.0)
+  for pair, tap in change { add_scaled(edit effect, tap, @waves[pair]) }
+  effect
 }
 
 pub fn Corridor.worst_ripple(self, response: [F64]) -> F64 {
@@ -97,10 +123,10 @@ pub fn Corridor.worst_ripple(self, response: [F64]) -> F64 {
 // The same corridor, with a point on each crest and trough of this filter. Where the amplitude
 // swings far but has little room, as under a ceiling that spans a passband and its slopes, a crest
 // between two points can be over the limit though both are well under it.
-pub fn Corridor.with_crests_of(self, half: [F64]) -> Corridor {
+pub fn Corridor.with_crests_of(self, free: [F64]) -> Corridor {
   claim result.length == @length
 
-  response = @response(half)
+  response = @response(free)
   var added = @added
   if @mask.has_slope() {
     // A swing comes nearest to a sloping limit on its flank, and not at its top.
@@ -154,12 +180,20 @@ fn grid(mask: Mask, length: Length, added: [F64]) -> List<Point> {
     points.push(right)
   }
 
+  // With unity, no tap can move the amplitude at 0 Hz, and the mask is known to allow it.
+  if mask.is_unity { _ = points.remove(0) }
   points
 }
 
 fn edge_point(mask: Mask, edge: F64) -> Point {
   limits = Stretch(mask, edge, edge).limits_at(edge)
-  target = Span { low: limits.middle(), high: limits.middle() }
+  aim = if mask.is_unity and edge == 0.0 {
+    limits.at_lean(limits.lean_of(1.0))
+  } else {
+    limits.middle()
+  }
+
+  target = Span { low: aim, high: aim }
   Point { frequency: edge / mask.rate, limits, target }
 }
 

@@ -70,6 +70,16 @@ test "the response agrees with the published filter's gain" (half: [i8; 4]) {
   }
 }
 
+test "with unity, the response is that of the filter whose taps add up to one" (outer: [i8; 3]) {
+  corridor = Corridor(lowpass().with_unity(), each(7, 8))
+  filter = Filter.unity(outer.map(tap => Int(tap)), corridor.length, 16, 8)
+  free = outer.map(tap => F64(tap) / 256.0)
+  expect corridor.half_of(free) == filter.taps[corridor.length / 2..].map(tap => F64(tap) / 256.0)
+  for i, amplitude in corridor.response(free) {
+    expect amplitude.abs().is_near(amplitude_of(filter.gain(corridor.points[i].frequency)), 1e-9)
+  }
+}
+
 test "crests between the points are found" (half: [i8; 6]) {
   corridor = Corridor(lowpass(), each(11, 12))
   filter = Filter.mirrored(half.map(tap => Int(tap)), corridor.length, 8, 0)

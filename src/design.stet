@@ -181,7 +181,7 @@ fn Aim.attempt(edit self, length: Length, bits: Bits, closest_ripple: F64?) -> R
   ideal = next_ideal(edit corridor, @latest_by_parity[length % 2])
   @latest_by_parity[length % 2] = ideal
   if closest_ripple is some(closest) and ideal.ripple > max(closest, 1.0) { return none }
-  rounding.search(corridor, ideal.half, bits)
+  rounding.search(corridor, ideal.free, bits)
 }
 
 // Once the ripple is negligible, more taps only help the rounding, so they start at 0.
@@ -189,7 +189,7 @@ fn next_ideal(edit corridor: Corridor, two_shorter: Ideal?) -> Ideal {
   claim corridor.length == old corridor.length
 
   if two_shorter is some(ideal) and ideal.ripple <= remez.negligible_ripple {
-    return Ideal { half: ideal.half + [0.0], ripple: ideal.ripple }
+    return Ideal { free: ideal.free + [0.0], ripple: ideal.ripple }
   }
 
   remez.minimize_true_ripple(edit corridor)

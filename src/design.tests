@@ -179,7 +179,7 @@ test "a failure returns the attempt with the least ripple" {
   first = design.unrounded_length else (max_length - 1)
   attempts = List.filled_by(max_length - first + 1, i => {
     corridor = Corridor(lowpass(), first + i)
-    rounding.search(corridor, remez.minimize_ripple(corridor).half, bits)
+    rounding.search(corridor, remez.minimize_ripple(corridor).free, bits)
   })
 
   best = attempts.min_by(attempt => attempt.ripple) else panic("there are attempts")

@@ -23,8 +23,8 @@ const max_rounds = 200
 const hidden_share = 0.1
 const max_refinements = 20
 
-// `half` runs from the middle of the filter to its end.
-pub data Ideal { half: List<F64>, ripple: F64 }
+// `free` has the taps that the corridor leaves free.
+pub data Ideal { free: List<F64>, ripple: F64 }
 
 type Side = above | below
 data Peak { index: Int, side: Side, ripple: F64 }
@@ -36,8 +36,8 @@ pub fn minimize_true_ripple(edit corridor: Corridor) -> Ideal {
   var ideal = minimize_ripple(corridor)
   for _ in 0..max_refinements {
     if ideal.ripple > 1.0 { break }
-    finer = corridor.with_crests_of(ideal.half)
-    hidden = finer.worst_ripple(finer.response(ideal.half)) - ideal.ripple
+    finer = corridor.with_crests_of(ideal.free)
+    hidden = finer.worst_ripple(finer.response(ideal.free)) - ideal.ripple
     if hidden <= hidden_share * (1.0 - ideal.ripple) { break }
     corridor = finer
     ideal = minimize_ripple(corridor)
@@ -53,22 +53,22 @@ pub fn minimize_ripple(corridor: Corridor) -> Ideal {
 
   // With more taps than the mask needs, the level can be lost in rounding from every start.
   (shorter, _) = try_each_start(corridor.at_length(corridor.length - 2 * (corridor.length / 10)))
-  fallback = padded(corridor, shorter.half)
+  fallback = padded(corridor, shorter.free)
   if fallback.ripple < best.ripple { fallback } else { best }
 }
 
 // Whether this filter shows that none of its length can meet the bands. It does if it breaks their
 // limits on alternate sides, at more points than it has free coefficients: one that met them would
 // cross it too often to be any other filter (de la Vallée Poussin). So it needn't be the best.
-pub fn rules_out_fit(corridor: Corridor, half: [F64]) -> Bool {
-  noise = noise_of(half)
+pub fn rules_out_fit(corridor: Corridor, free: [F64]) -> Bool {
+  noise = noise_of(corridor, free)
 
   // An even length has no gain at half the sample rate.
   top = corridor.points[corridor.points.size - 1]
   if corridor.length % 2 == 0 and top.limits.low > noise { return true }
 
   var sides = List<Side>()
-  for i, amplitude in corridor.response(half) {
+  for i, amplitude in corridor.response(free) {
     point = corridor.points[i]
     if not corridor.is_in_band(point) { continue }
     if amplitude - noise > point.limits.high { sides.push(:above) }
@@ -76,10 +76,12 @@ pub fn rules_out_fit(corridor: Corridor, half: [F64]) -> Bool {
   }
 
   sides.dedup()
-  sides.size > half.size
+  sides.size > free.size
 }
 
-fn noise_of(half: [F64]) -> F64 { relative_noise * half.sum(tap => tap.abs()) }
+fn noise_of(corridor: Corridor, free: [F64]) -> F64 {
+  relative_noise * corridor.half_of(free).sum(tap => tap.abs())
+}
 
 // The best filter that an exchange came across, and whether one settled.
 fn try_each_start(corridor: Corridor) -> (Ideal, Bool) {
@@ -95,16 +97,16 @@ fn try_each_start(corridor: Corridor) -> (Ideal, Bool) {
 
 // A shorter filter, with zeros added at its ends.
 fn padded(corridor: Corridor, shorter: [F64]) -> Ideal {
-  half = shorter + List.filled(corridor.waves.size - shorter.size, 0.0)
-  Ideal { half, ripple: corridor.worst_ripple(corridor.response(half)) }
+  free = shorter + List.filled(corridor.waves.size - shorter.size, 0.0)
+  Ideal { free, ripple: corridor.worst_ripple(corridor.response(free)) }
 }
 
 // Whether an exchange comes across a filter that's wanted, even one that isn't its best.
 pub fn comes_across(corridor: Corridor, is_wanted: fn([F64]) -> Bool) -> Bool {
   var best = padded(corridor, []), has_found = false
   for offset in start_offsets {
-    has_ended = exchange(corridor, spread_evenly(corridor, offset), edit best, half => {
-      has_found = is_wanted(half)
+    has_ended = exchange(corridor, spread_evenly(corridor, offset), edit best, free => {
+      has_found = is_wanted(free)
       has_found
     })
 
@@ -122,12 +124,12 @@ fn exchange(
   stops_at: fn([F64]) -> Bool,
 ) -> Bool {
   for _ in 0..max_rounds {
-    (half, level) = level_ripple(corridor, reference) else return false
-    if stops_at(half) { return true }
-    response = corridor.response(half)
+    (free, level) = level_ripple(corridor, reference) else return false
+    if stops_at(free) { return true }
+    response = corridor.response(free)
     ripple = corridor.worst_ripple(response)
-    if ripple < best.ripple { best = Ideal { half, ripple } }
-    noise = noise_of(half)
+    if ripple < best.ripple { best = Ideal { free, ripple } }
+    noise = noise_of(corridor, free)
     candidates =
       List.filled_by(usable_points(corridor), i => peak_at(corridor, i, response[i], noise))
     if ripple <= negligible_ripple or not candidates.any(peak => exceeds(peak.ripple, level)) {
@@ -162,18 +164,19 @@ fn spread_evenly(corridor: Corridor, offset: F64) -> List<Peak> {
 fn level_ripple(corridor: Corridor, reference: [Peak]) -> (List<F64>, F64)? {
   equations = reference.map(peak => {
     point = corridor.points[peak.index]
+    base = corridor.base[peak.index]
     var row = corridor.waves.map(wave => wave[peak.index])
     match peak.side {
-      :above => row.extend([-point.room_above(), point.target.high])
-      :below => row.extend([point.room_below(), point.target.low])
+      :above => row.extend([-point.room_above(), point.target.high - base])
+      :below => row.extend([point.room_below(), point.target.low - base])
     }
 
     row
   })
 
-  var half = try linear.solve(equations)
-  level = half.pop() else panic("the ripple is the last unknown")
-  (half, level)
+  var free = try linear.solve(equations)
+  level = free.pop() else panic("the ripple is the last unknown")
+  (free, level)
 }
 
 // The highest peak of each run on one side, among the reference and the points that are worse than

@@ -1,13 +1,15 @@
 import random
 import ./mask { Mask }
-import ./samples { lowpass, passband, random_mask, random_sloped_mask, staircase, stopband }
+import ./samples {
+  lowpass, passband, random_mask, random_sloped_mask, random_unity_mask, staircase, stopband,
+}
 
 // By the alternation theorem, no filter of the same length has less ripple than this one reaches on
 // alternate sides, at one more point than it has free coefficients.
 fn is_optimal(corridor: Corridor, ideal: Ideal, slack: F64 = 1e-5) -> Bool {
   nearly = ideal.ripple * (1.0 - 1e-5) - slack
   var sides = List<Side>()
-  for i, amplitude in corridor.response(ideal.half) {
+  for i, amplitude in corridor.response(ideal.free) {
     if corridor.points[i].ripple(amplitude) > ideal.ripple { return false }
     if corridor.points[i].ripple_above(amplitude) >= nearly { sides.push(:above) }
     if corridor.points[i].ripple_below(amplitude) >= nearly { sides.push(:below) }
@@ -16,14 +18,14 @@ fn is_optimal(corridor: Corridor, ideal: Ideal, slack: F64 = 1e-5) -> Bool {
   sides.dedup()
   is_held_by_null =
     corridor.length % 2 == 0 and corridor.points[corridor.points.size - 1].ripple(0.0) >= nearly
-  sides.size > ideal.half.size or is_held_by_null or ideal.ripple <= 0.001
+  sides.size > ideal.free.size or is_held_by_null or ideal.ripple <= 0.001
 }
 
 test "one tap splits the difference between a passband and a stopband" {
   // The amplitude should be from 1 to 10, and then under 0.1. So (5.5 - tap) / 4.5 = tap / 0.1.
   mask = Mask(8.0, [passband(0.0, 1.0, 0.0, 20.0), stopband(3.0, 4.0, -20.0)])
   ideal = minimize_ripple(Corridor(mask, 1))
-  expect ideal.half[0].is_near(0.55 / 4.6, 1e-9)
+  expect ideal.free[0].is_near(0.55 / 4.6, 1e-9)
   expect ideal.ripple.is_near(5.5 / 4.6, 1e-9)
 }
 
@@ -46,6 +48,13 @@ test "any mask gets the least ripple" (seed: u64, length: ShortLength) {
 test "a sloped mask gets the least ripple" (seed: u64, length: ShortLength) {
   corridor = Corridor(random_sloped_mask(seed), length)
   expect is_optimal(corridor, minimize_ripple(corridor))
+}
+
+// With the middle tap spoken for, there's one free coefficient fewer, and no peak at 0 Hz.
+test "a mask with unity gets the least ripple" (seed: u64, length: ShortLength) {
+  corridor = Corridor(random_unity_mask(seed), length)
+  ideal = minimize_ripple(corridor)
+  expect ideal.free.size == (length - 1) / 2 and is_optimal(corridor, ideal)
 }
 
 type Depth = Int where 100 <= it <= 200

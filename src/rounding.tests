@@ -19,14 +19,14 @@ fn plainly_rounded_ripple(corridor: Corridor, ideal: [F64], bits: Bits) -> F64 {
 
 test "the search fits a mask that plain rounding misses" {
   corridor = Corridor(lowpass(), 36)
-  ideal = remez.minimize_ripple(corridor).half
+  ideal = remez.minimize_ripple(corridor).free
   expect plainly_rounded_ripple(corridor, ideal, 12) > 1.0
   expect search(corridor, ideal, 12).ripple < 1.0
 }
 
 test "the search finds a fit that changing one or two taps at a time doesn't" {
   corridor = Corridor(lowpass(), 35)
-  expect search(corridor, remez.minimize_ripple(corridor).half, 11).ripple < 1.0
+  expect search(corridor, remez.minimize_ripple(corridor).free, 11).ripple < 1.0
 }
 
 type ShortLength = Int where 1 <= it <= 24
@@ -37,7 +37,7 @@ test "the search reports its filter's ripple, and is never worse than plain roun
   bits: Bits,
 ) {
   corridor = Corridor(random_mask(seed), length)
-  ideal = remez.minimize_ripple(corridor).half
+  ideal = remez.minimize_ripple(corridor).free
   Rounded { filter, ripple } = search(corridor, ideal, bits)
   half = filter.taps[length / 2..].map(tap => F64(tap) / 2.0.powi(filter.shift))
   expect ripple == corridor.worst_ripple(corridor.response(half))

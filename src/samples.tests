@@ -79,3 +79,23 @@ pub fn random_sloped_mask(seed: u64) -> Mask {
 
   Mask(2.0, bands)
 }
+
+// One of the masks above, or one that's lopsided around 0 dB, with any band dropped that would have
+// unity refused.
+pub fn random_unity_mask(seed: u64) -> Mask {
+  var rng = random.new(seed)
+  mask = match rng.below(3) {
+    0 => random_mask(seed)
+    1 => random_sloped_mask(seed)
+    else => {
+      (below, above) = (10.0.pow(0.5 - 4.0 * rng.float()), 10.0.pow(0.5 - 4.0 * rng.float()))
+      from = F64(rng.below(2)) * 10.0.pow(-1.0 - 8.0 * rng.float())
+      to = 0.1 + 0.4 * rng.float()
+      stop = stopband(to + 0.15 + 0.2 * rng.float(), 1.0, -20.0 - 50.0 * rng.float())
+      Mask(2.0, [passband(from, to, -below, above), stop])
+    }
+  }
+
+  bands = mask.bands.filter(band => band.from > 0.0 or band.ceiling.start() > 0.0)
+  Mask(mask.rate, bands).with_unity()
+}

@@ -45,11 +45,11 @@ pub fn Survey.shortest_fit(edit self, max_length: Length) -> Length? {
 pub fn Survey.rules_out(edit self, max_length: Length) -> Bool {
   for length in max(max_length - 1, 1)..=max_length {
     corridor = Corridor(@mask, length)
-    if remez.rules_out_fit(corridor, @ideal(length).half) { continue }
+    if remez.rules_out_fit(corridor, @ideal(length).free) { continue }
 
     // The best design may lean on the hold, or be silence if the length is far too short.
     unheld = Corridor(@mask.with_gaps_open(), length)
-    if not remez.comes_across(unheld, half => remez.rules_out_fit(corridor, half)) { return false }
+    if not remez.comes_across(unheld, free => remez.rules_out_fit(corridor, free)) { return false }
   }
 
   true

@@ -1,4 +1,6 @@
-import ./samples { lowpass, passband, random_mask, random_sloped_mask, staircase, stopband }
+import ./samples {
+  lowpass, passband, random_mask, random_sloped_mask, random_unity_mask, staircase, stopband,
+}
 
 test "bisection finds the length that trying each in turn does" {
   mask = random_mask(u64(each(0..30)))
@@ -14,7 +16,7 @@ fn highpass() -> Mask {
 
 // This is what keeps a run quick when its limit is too low.
 test "where no gap is held, a limit is ruled out just when it's under the shortest fit" {
-  var survey = Survey(each(lowpass(), highpass(), staircase()))
+  var survey = Survey(each(lowpass(), highpass(), staircase(), lowpass().with_unity()))
   shortest = survey.shortest_fit(255) else panic("these masks fit")
   for limit in 1..shortest + 3 { expect survey.rules_out(limit) == (limit < shortest) }
 }
@@ -36,7 +38,7 @@ test "a limit that's far too low for a deep stopband is ruled out" {
 type ShortLength = Int where 1 <= it <= 40
 
 test "a limit is never ruled out if something fits, held or not" (seed: u64, limit: ShortLength) {
-  mask = each(random_mask(seed), random_sloped_mask(seed))
+  mask = each(random_mask(seed), random_sloped_mask(seed), random_unity_mask(seed))
   var survey = Survey(mask), unheld = Survey(mask.with_gaps_open())
   if survey.rules_out(limit) {
     expect survey.shortest_fit(limit) is none and unheld.shortest_fit(limit) is none
