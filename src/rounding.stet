@@ -1,7 +1,7 @@
 // Searches for integer coefficients near the ideal ones.
 import math { dot }
 import ./corridor { Corridor }
-import ./filter { Bits, Filter, fits_word }
+import ./filter { Bits, Filter, fits_word, least_unity_shift, middle_for_unity }
 import ./lattice { Lattice }
 
 // Any less isn't worth a step, and in a long word there could be billions of such steps.
@@ -11,22 +11,80 @@ const least_improvement = 1e-4
 // stable.
 const distance_cost = 1e-6
 
+const shrink_step = 0.99
+
 pub data Rounded { filter: Filter, ripple: F64 }
 
+// `ideal` has the corridor's free taps.
 pub fn search(corridor: Corridor, ideal: [F64], bits: Bits) -> Rounded {
   claim result.filter.bits == bits and result.filter.taps.size == corridor.length
 
-  shift = largest_shift(ideal, bits)
-  scaled = ideal.map(tap => tap.ldexp(shift))
-  nearest = scaled.map(nearest_int)
-  var walk = Walk.new(corridor, nearest, bits, shift)
+  Start { shift, scaled, rounded } = if corridor.is_unity() {
+    unity_start(corridor, ideal, bits)
+  } else {
+    plain_start(ideal, bits)
+  }
+
+  var walk = Walk.new(corridor, rounded, bits, shift)
 
   // One step of one tap can be more than a stopband has room for. The lattice's steps change many
   // taps at once, in ways that move the error to where there is room.
-  lattice = Lattice.reduced(error_costs(corridor), scaled.map(tap => tap - tap.round()))
+  lattice = Lattice.reduced(
+    error_costs(corridor),
+    List.filled_by(scaled.size, i => scaled[i] - F64(rounded[i])),
+  )
   walk.step_if_better(walk.move_by(lattice.near_point().map(nearest_int)), walk.stay())
   walk.descend(lattice.steps.map(step => step.map(nearest_int)))
-  Rounded { filter: Filter.mirrored(walk.half, corridor.length, bits, shift), ripple: walk.ripple }
+  filter = if corridor.is_unity() {
+    Filter.unity(walk.free, corridor.length, bits, shift)
+  } else {
+    Filter.mirrored(walk.free, corridor.length, bits, shift)
+  }
+
+  Rounded { filter, ripple: walk.ripple }
+}
+
+// The free taps times 2^shift, and integers near them that fit the word.
+data Start { shift: Int, scaled: List<F64>, rounded: List<Int> }
+
+fn plain_start(ideal: [F64], bits: Bits) -> Start {
+  shift = largest_shift(ideal, bits)
+  scaled = ideal.map(tap => tap.ldexp(shift))
+  Start { shift, scaled, rounded: scaled.map(nearest_int) }
+}
+
+// The scale can only get so coarse. If the taps are too large even then, they shrink until they
+// fit, as they must at last: when the others are 0, the middle tap is 1.
+fn unity_start(corridor: Corridor, ideal: [F64], bits: Bits) -> Start {
+  least = least_unity_shift(corridor.length)
+  var shift = max(largest_shift(corridor.half_of(ideal), bits), least), share = 1.0
+  loop {
+    scaled = ideal.map(tap => (share * tap).ldexp(shift))
+    if scaled.all(tap => tap.abs() <= 1.0.ldexp(bits)) {
+      rounded = round_keeping_sum(scaled)
+      if all_fit(corridor, rounded, bits, shift) { return Start { shift, scaled, rounded } }
+    }
+
+    if shift > least { shift -= 1 } else { share *= shrink_step }
+  }
+}
+
+// Each tap makes up for the rounding of those beyond it, so that it doesn't pile up in the middle.
+fn round_keeping_sum(scaled: [F64]) -> List<Int> {
+  var rounded = List.filled(scaled.size, 0), owed = 0.0
+  for i, tap in reverse scaled {
+    rounded[i] = nearest_int(tap + owed)
+    owed += tap - F64(rounded[i])
+  }
+
+  rounded
+}
+
+// Whether these free taps fit the word, and so does any middle tap that follows from them.
+fn all_fit(corridor: Corridor, free: [Int], bits: Bits, shift: Int) -> Bool {
+  free.all(tap => fits_word(tap, bits))
+    and (not corridor.is_unity()
+      or middle_for_unity(free, corridor.length, bits, shift) is not none)
 }
 
 // What errors in the taps add to the squared error of the response, relative to the mask's room.
@@ -62,32 +120,30 @@ type Walk {
   corridor: read Corridor,
   bits: Bits,
   shift: Int,
-  half: List<Int>,
+  free: List<Int>,
   response: List<F64>,
   ripple: F64,
   // The corridor's points. Those that ruled out a recent move are first, as they often do the next.
   suspects: List<Int>,
 }
-  claim every tap in @half { fits_word(tap, @bits) }
+  claim all_fit(@corridor, @free, @bits, @shift)
 
-fn Walk.new(corridor: Corridor, take half: List<Int>, bits: Bits, shift: Int) -> Walk {
-  proved require every tap in half { fits_word(tap, bits) }
+fn Walk.new(corridor: Corridor, take free: List<Int>, bits: Bits, shift: Int) -> Walk {
+  proved require all_fit(corridor, free, bits, shift)
 
-  response = response_of(corridor, half, shift)
+  response = corridor.response(unscaled(free, shift))
   ripple = corridor.worst_ripple(response)
   suspects = List.filled_by(corridor.points.size, i => i)
-  Walk { corridor, bits, shift, half, response, ripple, suspects }
+  Walk { corridor, bits, shift, free, response, ripple, suspects }
 }
 
-fn response_of(corridor: Corridor, half: [Int], shift: Int) -> List<F64> {
-  corridor.response(half.map(tap => F64(tap).ldexp(-shift)))
-}
+fn unscaled(taps: [Int], shift: Int) -> List<F64> { taps.map(tap => F64(tap).ldexp(-shift)) }
 
 fn Walk.move_by(self, change: [Int]) -> Move {
-  Move { change, response: response_of(@corridor, change, @shift) }
+  Move { change, response: @corridor.effect_of(unscaled(change, @shift)) }
 }
 
-fn Walk.stay(self) -> Move { @move_by(List.filled(@half.size, 0)) }
+fn Walk.stay(self) -> Move { @move_by(List.filled(@free.size, 0)) }
 
 // Steps either way along one or two directions at a time, until no such step lowers the ripple.
 fn Walk.descend(edit self, directions: [List<Int>]) {
@@ -116,14 +172,14 @@ fn Walk.step_if_better(edit self, first: Move, second: Move) {
     return
   }
 
-  half = List.filled_by(@half.size, i => @half[i] + first.change[i] + second.change[i])
-  if not half.all(tap => fits_word(tap, @bits)) { return }
+  free = List.filled_by(@free.size, i => @free[i] + first.change[i] + second.change[i])
+  if not all_fit(@corridor, free, @bits, @shift) { return }
 
   // The sums above round differently. Trusting them could lead the walk in a circle.
-  response = response_of(@corridor, half, @shift)
+  response = @corridor.response(unscaled(free, @shift))
   ripple = @corridor.worst_ripple(response)
   if ripple >= @ripple { return }
-  @half = half
+  @free = free
   @response = response
   @ripple = ripple
 }

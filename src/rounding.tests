@@ -1,5 +1,6 @@
+import ./mask { Mask }
 import ./remez
-import ./samples { lowpass, random_mask }
+import ./samples { lowpass, passband, random_mask, random_unity_mask }
 
 expect largest_shift([0.4, -0.1], 8) == 8
 expect largest_shift([0.499], 8) == 7  // At 8 it would round up to 128.
@@ -42,4 +43,26 @@ test "the search reports its filter's ripple, and is never worse than plain roun
   half = filter.taps[length / 2..].map(tap => F64(tap) / 2.0.powi(filter.shift))
   expect ripple == corridor.worst_ripple(corridor.response(half))
   expect ripple <= plainly_rounded_ripple(corridor, ideal, bits)
+}
+
+expect round_keeping_sum([0.4, 0.4, 0.4, 0.4, 0.4]) == [0, 1, 0, 1, 0]
+
+test "with unity, the taps add up to one, and the search reports their ripple" (
+  seed: u64,
+  length: ShortLength,
+  bits: Bits,
+) {
+  corridor = Corridor(random_unity_mask(seed), length)
+  Rounded { filter, ripple } = search(corridor, remez.minimize_ripple(corridor).free, bits)
+  expect filter.taps.size == length and filter.taps.sum() == 1 << filter.shift
+  free = filter.taps[length / 2 + 1..].map(tap => F64(tap) / 2.0.powi(filter.shift))
+  expect ripple == corridor.worst_ripple(corridor.response(free))
+}
+
+test "taps that are too large for the word at any scale still add up to one" {
+  gain = each(60.0, 199.0)
+  mask = Mask(2.0, [passband(0.5, 0.8, gain - 1.0, gain + 1.0)]).with_unity()
+  corridor = Corridor(mask, each(9, 10))
+  filter = search(corridor, remez.minimize_ripple(corridor).free, each(2, 8)).filter
+  expect filter.shift == 1 - corridor.length % 2 and filter.taps.sum() == 1 << filter.shift
 }
