@@ -18,8 +18,9 @@ const exit_output_lost: u8 = 3
 // `A:B:log` is straight against the logarithm of frequency.
 data Options {
   mask: cli.FileOrDash,
-  bits: Bits = 16,                               // the word size of a coefficient, with its sign
+  bits: Bits = 16,  // the word size of a coefficient, with its sign
   max_taps: Length = design.default_max_length,  // give up beyond this length
+  unity: Bool,  // make the gain at 0 Hz exactly 0 dB, so that the coefficients add up to one
 }
 
 Options is cli.Cli { mask as "MASK" }
@@ -51,7 +52,7 @@ fn main() -> u8 {
   claim (result == 2) == (design.fit never called)
 
   options = cli.read<Options>("maskfit") catch e { return cli.report(e) }
-  mask = read_mask(options.mask) catch e {
+  mask = read_mask(options.mask, options.unity) catch e {
     complain(match e {
       io.Error(error) => "{error}"
       Unreadable(problem) => problem.message()
@@ -72,8 +73,9 @@ fn main() -> u8 {
   exit_not_met
 }
 
-fn read_mask(file: cli.FileOrDash) -> Mask {
-  mask_file.parse(io.reader_or_stdin(file.path()).read_all().utf8_lossy())
+fn read_mask(file: cli.FileOrDash, is_unity: Bool) -> Mask {
+  mask = mask_file.parse(io.reader_or_stdin(file.path()).read_all().utf8_lossy())
+  if is_unity { mask.with_unity() } else { mask }
 }
 
 fn advice(found: Design) -> Text {

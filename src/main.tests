@@ -398,3 +398,132 @@ test "the help describes slopes" with scenarios {
     expect help.contains("`A:B`") and help.contains("`A:B:log`")
   })
 }
+
+test "--unity makes the coefficients add up to one, where they otherwise wouldn't" with scenarios {
+  mask = "rate 48000\nband pass 0 3000 -1 1\nband stop 15000 24000 none -26\n"
+  unity = """
+    PASS: the mask is met by 5 taps of 5 bits
+
+    Margins (Hz, dB)
+    band   from     to  lowest  highest  margin
+    pass      0   3000      -1        1  0.1523  ok
+    stop  15000  24000    none      -26  1.6042  ok
+
+    Tightest frequencies (Hz, dB)
+    band  frequency      gain  margin
+    pass     3000.0   -0.8476  0.1523
+    stop    17575.2  -27.6042  1.6042
+
+    Coefficients (multiply each by 2^-5)
+    3  8  10  8  3
+
+    """
+
+  usual = """
+    PASS: the mask is met by 5 taps of 5 bits
+
+    Margins (Hz, dB)
+    band   from     to  lowest  highest  margin
+    pass      0   3000      -1        1  0.4465  ok
+    stop  15000  24000    none      -26  4.1029  ok
+
+    Tightest frequencies (Hz, dB)
+    band  frequency      gain   margin
+    pass     3000.0   -0.5534   0.4465
+    pass        0.0    0.2673   0.7327
+    stop    24000.0  -30.1030   4.1029
+    stop    15000.0  -34.0554   8.0554
+    stop    17575.2  -39.6454  13.6454
+
+    Coefficients (multiply each by 2^-5)
+    3  8  11  8  3
+
+    """
+
+  expect_pass(mask, "--bits 5 --max-taps 5 --unity", unity)
+  expect_pass(mask, "--bits 5 --max-taps 5", usual)
+}
+
+test "--unity works under a slope, and takes no value" with scenarios {
+  mask = "rate 48000\nband tilt 0 12000 -1:-5 1:-2.5\nband stop 21000 24000 none -10\n"
+  stdout = """
+    PASS: the mask is met by 3 taps of 5 bits
+
+    Margins (Hz, dB)
+    band   from     to  lowest  highest  margin
+    tilt      0  12000   -1:-5   1:-2.5  0.2413  ok
+    stop  21000  24000    none      -10  1.1020  ok
+
+    Tightest frequencies (Hz, dB)
+    band  frequency      gain     limit  margin
+    tilt     5179.7   -0.7521   -0.5107  0.2413
+    tilt    12000.0   -4.0824   -5.0000  0.9176
+    stop    21000.0  -11.1021  -10.0000  1.1020
+
+    Coefficients (multiply each by 2^-4)
+    3  10  3
+
+    """
+
+  with_tool(() => {
+    expect run_command("--unity - --bits 5 --max-taps 3", input: mask) == CommandResult { stdout }
+    expect run_command("--unity=1 -", input: mask).exit_code == 2
+  })
+}
+
+test "--unity holds where no band covers 0 Hz" with scenarios {
+  mask = "rate 48000\nband pass 1000 6000 -1 0.5\nband stop 20000 24000 none -15\n"
+  report = """
+    PASS: the mask is met by 5 taps of 5 bits
+
+    Margins (Hz, dB)
+    band   from     to  lowest  highest  margin
+    pass   1000   6000      -1      0.5  0.5001  ok
+    stop  20000  24000    none      -15  2.7554  ok
+
+    Tightest frequencies (Hz, dB)
+    band  frequency      gain  margin
+    pass     1000.0   -0.0002  0.5001
+    stop    20000.0  -17.7555  2.7554
+
+    Coefficients (multiply each by 2^-4)
+    -1  4  10  4  -1
+
+    """
+
+  expect_pass(mask, "--bits 5 --max-taps 5 --unity", report)
+}
+
+test "--unity is refused for the first band that leaves no room around 0 dB" with scenarios {
+  (bands, name) = each(
+    ("band pass 8000 24000 -1 1\nband rumble 0 2000 none -40\nband hum 0 100 none -60", "rumble"),
+    ("band pass 0 8000 -1 1\nband cap 0 24000 none 0\nband stop 12000 24000 none -40", "cap"),
+    ("band shelf 0 8000 0:-6 1:-4\nband stop 12000 24000 none -40", "shelf"),
+  )
+
+  with_tool(() => {
+    expect run_command("- --unity", input: "rate 48000\n{bands}")
+      == refused("--unity needs room around 0 dB at 0 Hz, and band {name} leaves none")
+  })
+}
+
+test "a mask that's refused without --unity gets the same message with it" with scenarios {
+  bands = each(
+    "band stop 12000 24000 none -40",
+    "band stop 0 24000 none -40",
+    "band stop 0 100 none -40\nband pass 50 8000 -1 1",
+    "band stop 0 100 none -40\nband pass 8000 25000 -1 1",
+    "band stop 0 100 none -40\nband pass",
+  )
+
+  with_tool(() => {
+    usual = run_command("-", input: "rate 48000\n{bands}")
+    expect usual.exit_code == 2 and run_command("- --unity", input: "rate 48000\n{bands}") == usual
+  })
+}
+
+test "the help describes --unity" with scenarios {
+  with_tool(() => {
+    expect run_command("--help").stdout.contains("--unity       make the gain at 0 Hz exactly 0 dB")
+  })
+}
