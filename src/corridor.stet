@@ -18,6 +18,9 @@ const gap_headroom = 2.0
 // Limits that differ in decibels can round to one amplitude. This keeps some room between them.
 const floor_slack = 1.0 - 1e-14
 
+// The frequency, in cycles per sample, by which a target has lost half of its lean toward unity.
+const unity_reach = 0.05
+
 pub data Span { low: F64, high: F64 }
 
 fn Span.middle(self) -> F64 { (@low + @high) / 2.0 }
@@ -181,19 +184,25 @@ fn grid(mask: Mask, length: Length, added: [F64]) -> List<Point> {
   }
 
   // With unity, no tap can move the amplitude at 0 Hz, and the mask is known to allow it.
-  if mask.is_unity { _ = points.remove(0) }
-  points
+  if mask.is_unity { points[1..].map(reaching_unity) } else { points }
+}
+
+// Near 0 Hz the amplitude can't be far from 1. If that's close to a limit and the target stayed in
+// the middle, the ripple would be near 1 at any length, and no band would keep room for rounding.
+// So the target leans to 1 there, and comes away as an amplitude can: with the frequency squared.
+fn reaching_unity(point: Point) -> Point {
+  Point { frequency, limits, target } = point
+  lean = limits.lean_of(1.0)
+
+  // Where 1 is outside the limits, it draws the target less the further off it is.
+  pull = if lean.abs() <= 1.0 { lean } else { 1.0 / lean }
+  aim = limits.at_lean(pull / (1.0 + (frequency / unity_reach).powi(2)))
+  Point { ..point, target: Span { low: min(target.low, aim), high: max(target.high, aim) } }
 }
 
 fn edge_point(mask: Mask, edge: F64) -> Point {
   limits = Stretch(mask, edge, edge).limits_at(edge)
-  aim = if mask.is_unity and edge == 0.0 {
-    limits.at_lean(limits.lean_of(1.0))
-  } else {
-    limits.middle()
-  }
-
-  target = Span { low: aim, high: aim }
+  target = Span { low: limits.middle(), high: limits.middle() }
   Point { frequency: edge / mask.rate, limits, target }
 }
 

@@ -1,6 +1,7 @@
 import ./filter { Filter }
 import ./samples {
-  line, lowpass, passband, random_mask, random_sloped_mask, shaped, staircase, stopband,
+  line, lowpass, passband, random_mask, random_sloped_mask, random_unity_mask, shaped, staircase,
+  stopband,
 }
 
 fn limits_over(mask: Mask, from: F64, to: F64) -> Span { Stretch(mask, from, to).limits_at(from) }
@@ -46,6 +47,12 @@ test "with unity, the hold and the cap count 0 dB as a limit" {
   loose = Mask(100.0, [passband(10.0, 20.0, -41.0, 20.0)]).with_unity()
   expect limits_over(loose, 5.0, 5.0).high == 20.0
   expect limits_over(loose.capped(), 15.0, 15.0).high == amplitude_of(6.0)
+}
+
+test "with unity, a target reaches 1 near 0 Hz, and always has room on both sides" (seed: u64) {
+  points = Corridor(random_unity_mask(seed), 9).points
+  expect points[0].ripple(1.0) < 0.01
+  expect points.all(point => point.room_above() > 0.0 and point.room_below() > 0.0)
 }
 
 test "a target keeps some room, however hard it leans between close limits" {

@@ -363,3 +363,17 @@ test "a pink slope over two decades takes at most 145 taps" {
   verdict = fit(Mask(48000.0, [pink]), 24, 255).verdict
   expect verdict.passes() and verdict.filter.taps.size <= 145
 }
+
+test "unity costs few taps when 0 dB is at or near a limit, even one that starts just above 0 Hz" {
+  (from, floor, ceiling) = each(
+    (0.0, -0.2, 1e-20),
+    (0.0, -1e-9, 0.2),
+    (0.01, -0.2, 0.0),
+    (0.01, 0.0, 0.2),
+    (50.0, 0.0, 0.2),
+  )
+
+  bands: List<Band> = [passband(from, 8000.0, floor, ceiling), stopband(12000.0, 24000.0, -60.0)]
+  verdict = fit(Mask(48000.0, bands).with_unity(), each(12, 16, 53), 255).verdict
+  expect verdict.passes() and verdict.filter.taps.size <= 36
+}
