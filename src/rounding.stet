@@ -11,7 +11,10 @@ const least_improvement = 1e-4
 // stable.
 const distance_cost = 1e-6
 
+// Taps that are too large for unity at any scale are cut to this share, again and again.
 const shrink_step = 0.99
+
+const prime_suspects = 64
 
 pub data Rounded { filter: Filter, ripple: F64 }
 
@@ -162,18 +165,19 @@ fn Walk.descend(edit self, directions: [List<Int>]) {
 }
 
 fn Walk.step_if_better(edit self, first: Move, second: Move) {
-  goal = @ripple - least_improvement * max(@ripple, 1.0)
-  objection = @suspects.find_where(i => {
-    @corridor.points[i].ripple(@response[i] + first.response[i] + second.response[i]) > goal
-  })
-
-  if objection is some(at) {
-    @suspects.swap(at, at.isqrt() / 2)
-    return
+  // With unity in a short word, many good moves overflow the middle tap. That's quicker to see than
+  // that no point objects, but slower than asking the likeliest ones.
+  asked_first = if @corridor.is_unity() {
+    min(prime_suspects, @suspects.size)
+  } else {
+    @suspects.size
   }
+
+  if @finds_objection(first, second, 0, asked_first) { return }
 
   free = List.filled_by(@free.size, i => @free[i] + first.change[i] + second.change[i])
   if not all_fit(@corridor, free, @bits, @shift) { return }
+  if @finds_objection(first, second, asked_first, @suspects.size) { return }
 
   // The sums above round differently. Trusting them could lead the walk in a circle.
   response = @corridor.response(unscaled(free, @shift))
@@ -182,4 +186,16 @@ fn Walk.step_if_better(edit self, first: Move, second: Move) {
   @free = free
   @response = response
   @ripple = ripple
+}
+
+// Whether the two moves would leave too much ripple at any of this range of the suspects.
+inline fn Walk.finds_objection(edit self, first: Move, second: Move, from: Int, to: Int) -> Bool {
+  goal = @ripple - least_improvement * max(@ripple, 1.0)
+  objection = @suspects[from..to].find_where(i => {
+    @corridor.points[i].ripple(@response[i] + first.response[i] + second.response[i]) > goal
+  })
+
+  at = from + (objection else return false)
+  @suspects.swap(at, at.isqrt() / 2)
+  true
 }
