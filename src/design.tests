@@ -4,7 +4,8 @@ import ./filter { Filter }
 import ./limit { Limit, Scale }
 import ./mask { Band }
 import ./samples {
-  line, log_line, lowpass, passband, random_mask, random_sloped_mask, shaped, staircase, stopband,
+  line, log_line, lowpass, passband, random_mask, random_sloped_mask, random_unity_mask, shaped,
+  staircase, stopband,
 }
 
 test "with bits to spare, rounding costs no taps" {
@@ -376,4 +377,60 @@ test "unity costs few taps when 0 dB is at or near a limit, even one that starts
   bands: List<Band> = [passband(from, 8000.0, floor, ceiling), stopband(12000.0, 24000.0, -60.0)]
   verdict = fit(Mask(48000.0, bands).with_unity(), each(12, 16, 53), 255).verdict
   expect verdict.passes() and verdict.filter.taps.size <= 36
+}
+
+test "with unity, every filter adds up to one, and passes if its length fits with bits to spare" (
+  seed: u64,
+  bits: TinyBits,
+  limit: LowLimit,
+) {
+  design = fit(random_unity_mask(seed), each(bits, 53), limit, default_limit: limit)
+  filter = design.verdict.filter
+  expect filter.taps.sum() == 1 << filter.shift
+  if filter.bits == 53 and design.unrounded_length is some(length) {
+    expect design.verdict.passes() and filter.taps.size == length
+  }
+}
+
+// The bound of Dolph and Chebyshev is for a gain of exactly 1 at 0 Hz, so the room there is no
+// help.
+test "with unity, the filter is as short as theory allows" (length: KnownLength, depth: Depth) {
+  ratio = 10.0.pow(F64(depth) / 20.0)
+  edge = (1.0 / (ratio.acosh() / (F64(length) - 1.5)).cosh()).acos() / pi
+  mask = Mask(1.0, [passband(0.0, 0.0, -20.0, 1.0), stopband(edge, 0.5, -F64(depth))]).with_unity()
+
+  verdict = fit(mask, 24, each(length, 255)).verdict
+  expect verdict.passes() and verdict.filter.taps.size == length
+  expect not fit(mask, 24, length - 1).verdict.passes()
+}
+
+// A lowpass mask that may start above 0 Hz, and a filter that meets it and adds up to one.
+fn solved_unity_mask(seed: u64, bits: Bits) -> (Mask, Filter) {
+  var rng = random.new(seed)
+  (cutoff, length) = (0.13 + 0.24 * rng.float(), 17 + rng.below(24))
+  outer = windowed_filter([cutoff], false, length, bits).taps[length / 2 + 1..]
+  expect filter.middle_for_unity(outer, length, bits, bits - 1) is not none
+  known = Filter.unity(outer, length, bits, bits - 1)
+
+  slope = (0.6 + rng.float()) / F64(length)
+  pass = band_around(known, 0.02 * F64(rng.below(2)), cutoff - slope, true)
+  (Mask(1.0, [pass, band_around(known, cutoff + slope, 0.5, false)]).with_unity(), known)
+}
+
+test "a mask that a known unity filter meets is met by one that's no longer" (
+  seed: u64,
+  bits: RoomyBits,
+) {
+  (mask, known) = solved_unity_mask(seed, bits)
+  expect_no_longer_than(known, mask)
+}
+
+test "a limit gives the default's pass with unity too" (
+  seed: u64,
+  bits: TinyBits,
+  limit: LowLimit,
+) {
+  mask = if seed % 2 == 0 { solved_unity_mask(seed, 8).0 } else { random_unity_mask(seed) }
+  usual = fit(mask, bits, low_default, default_limit: low_default).verdict
+  expect_default_pass_or_own_search(mask, bits, each(limit, usual.filter.taps.size), usual)
 }

@@ -139,12 +139,13 @@ def rows_of(table):
     return [line.split() for line in table.splitlines()[2:]]
 
 
-def check(bands, bits, max_taps=255, passes=True):
+def check(bands, bits, max_taps=255, passes=True, unity=False):
     names = [f"b{number}" for number in range(len(bands))]
     mask = f"rate {RATE}\n"
     for name, band in zip(names, bands):
         mask += f"band {name} {' '.join(map(str, band)).lower()}\n"
     command = [os.environ["PROGRAM"], "-", "--bits", str(bits), "--max-taps", str(max_taps)]
+    command += ["--unity"] if unity else []
     run = subprocess.run(command, input=mask, capture_output=True, text=True)
     assert run.returncode == (0 if passes else 1), run
 
@@ -156,7 +157,9 @@ def check(bands, bits, max_taps=255, passes=True):
     outcome = "PASS: the mask is met" if passes else "FAIL: the mask is not met"
     assert verdict == f"{outcome} by {len(integers)} taps of {bits} bits", run
 
-    scale = 2.0 ** int(re.search(r"2\^(-?\d+)", heading)[1])
+    exponent = int(re.search(r"2\^(-?\d+)", heading)[1])
+    assert not unity or (exponent <= 0 and sum(integers) == 1 << -exponent), run
+    scale = 2.0**exponent
     taps = [integer * scale for integer in integers]
     rows, readings = rows_of(margins), rows_of(tightest)
     assert [row[0] for row in rows] == names, run
@@ -183,3 +186,12 @@ check(SKIRT, bits=12)
 check(SKIRT, bits=16, max_taps=20, passes=False)
 check(PINK, bits=24)
 check(DEEP_RISE, bits=32)
+check(LOWPASS, bits=12, unity=True)
+check(LOWPASS, bits=16, max_taps=20, passes=False, unity=True)
+check(LOWPASS, bits=5, max_taps=60, passes=False, unity=True)
+check(SHARP, bits=24, unity=True)
+check(DEEP, bits=53, unity=True)
+check(NOTCH, bits=8, unity=True)
+check(PINK, bits=24, unity=True)
+check(LOUD_HIGHPASS, bits=16, unity=True)
+check(LOUD_HIGHPASS, bits=8, max_taps=40, passes=False, unity=True)
