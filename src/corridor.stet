@@ -65,7 +65,7 @@ pub type Corridor {
 }
 
 pub fn Corridor.new(mask: Mask, length: Length, added: [F64] = []) -> Corridor {
-  claim result.length == length
+  claim result.length == length and result.is_unity() == mask.is_unity
 
   points = grid(mask, length, added)
   var waves = List.filled_by((length + 1) / 2, pair => {
@@ -127,7 +127,7 @@ pub fn Corridor.worst_ripple(self, response: [F64]) -> F64 {
 // swings far but has little room, as under a ceiling that spans a passband and its slopes, a crest
 // between two points can be over the limit though both are well under it.
 pub fn Corridor.with_crests_of(self, free: [F64]) -> Corridor {
-  claim result.length == @length
+  claim result.length == @length and result.is_unity() == @is_unity()
 
   response = @response(free)
   var added = @added

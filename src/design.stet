@@ -1,6 +1,6 @@
 // Lengthens the filter until its integers fit the mask.
 import ./corridor { Corridor, Length }
-import ./filter { Bits }
+import ./filter { Bits, Filter }
 import ./mask { Mask }
 import ./remez { Ideal }
 import ./rounding { Rounded }
@@ -86,7 +86,7 @@ fn search(mask: Mask, bits: Bits, unrounded_length: Length?, max_length: Length)
   claim is_true_verdict(found, mask, bits, max_length)
   claim result.design.unrounded_length == unrounded_length
   claim result.first == first_length(unrounded_length, max_length)
-  claim every rounded in result.closest { rounded.filter.bits == bits }
+  claim every rounded in result.closest { is_as_asked(rounded.filter, mask, bits) }
 
   spec longest = if found.passes() { found.filter.taps.size } else { max_length }
   claim every length in result.first..=longest { was_tried(length) }
@@ -100,11 +100,13 @@ fn search(mask: Mask, bits: Bits, unrounded_length: Length?, max_length: Length)
   first = first_length(unrounded_length, max_length)
   for length in first..=max_length {
     invariant aims.size > 0 and has_tried_in_vain(mask, first, length)
-    invariant every rounded in closest { rounded.filter.bits == bits }
+    invariant every aim in aims { aim.mask.is_unity == mask.is_unity }
+    invariant every rounded in closest { is_as_asked(rounded.filter, mask, bits) }
 
     for i, edit aim in aims {
       invariant has_tried_in_vain(mask, first, length) and (i == 0 or was_tried(length))
-      invariant every rounded in closest { rounded.filter.bits == bits }
+      invariant every other in aims { other.mask.is_unity == mask.is_unity }
+      invariant every rounded in closest { is_as_asked(rounded.filter, mask, bits) }
 
       rounded = aim.attempt(length, bits, closest.last()?.ripple) else continue
       if rounded.ripple <= 1.0 {
@@ -130,16 +132,26 @@ fn first_length(unrounded_length: Length?, max_length: Length) -> Length {
 
 // Judges the attempt that was the closest when the search had tried `max_length`.
 fn judge_closest(mask: Mask, closest: [Rounded], max_length: Length) -> Verdict {
+  claim every bits: Bits {
+    if every rounded in closest { is_as_asked(rounded.filter, mask, bits) } {
+      is_true_verdict(result, mask, bits, max_length)
+    }
+  }
+
   best = closest.last_where(rounded => rounded.filter.taps.size <= max_length)
     else panic("the first length is always tried")
   judge(mask, best.filter.without_end_zeros())
 }
 
 spec fn is_true_verdict(verdict: Verdict, mask: Mask, bits: Bits, max_length: Length) -> Bool {
-  verdict.filter.bits == bits
+  is_as_asked(verdict.filter, mask, bits)
     and verdict.filter.taps.size <= max_length
     and verdict.passes() == (every band in mask.bands { meets(verdict.filter, band, mask.rate) })
     and has_true_rows(verdict, mask)
+}
+
+spec fn is_as_asked(filter: Filter, mask: Mask, bits: Bits) -> Bool {
+  filter.bits == bits and filter.is_unity == mask.is_unity
 }
 
 spec fn was_tried(length: Int) -> Bool {
@@ -172,10 +184,12 @@ fn aims_for(mask: Mask) -> List<Aim> {
 // closest.
 fn Aim.attempt(edit self, length: Length, bits: Bits, closest_ripple: F64?) -> Rounded? {
   claim if result is some(rounded) {
-    rounded.filter.bits == bits and rounded.filter.taps.size == length
+    is_as_asked(rounded.filter, @mask, bits) and rounded.filter.taps.size == length
   } else {
     last next_ideal returned ideal and ideal.ripple > 1.0
   }
+
+  claim @mask.is_unity == old @mask.is_unity
 
   var corridor = Corridor(@mask, length)
   ideal = next_ideal(edit corridor, @latest_by_parity[length % 2])
@@ -186,7 +200,7 @@ fn Aim.attempt(edit self, length: Length, bits: Bits, closest_ripple: F64?) -> R
 
 // Once the ripple is negligible, more taps only help the rounding, so they start at 0.
 fn next_ideal(edit corridor: Corridor, two_shorter: Ideal?) -> Ideal {
-  claim corridor.length == old corridor.length
+  claim corridor.length == old corridor.length and corridor.is_unity() == old corridor.is_unity()
 
   if two_shorter is some(ideal) and ideal.ripple <= remez.negligible_ripple {
     return Ideal { free: ideal.free + [0.0], ripple: ideal.ripple }

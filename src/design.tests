@@ -1,6 +1,5 @@
 import math { pi, tau }
 import random
-import ./filter { Filter }
 import ./limit { Limit, Scale }
 import ./mask { Band }
 import ./samples {

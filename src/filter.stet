@@ -20,6 +20,9 @@ pub type Filter {
 }
   claim every i in 0..@taps.size { @taps[i] == @taps[@taps.size - 1 - i] }
   claim every tap in @taps { fits_word(tap, @bits) }
+  claim if @is_unity { @adds_up_to_one() }
+
+pub spec fn Filter.adds_up_to_one(self) -> Bool { @shift >= 0 and @taps.sum() == i128(1) << @shift }
 
 // `half` runs from the middle of the filter to its end.
 pub fn Filter.mirrored(half: [Int], length: Size, bits: Bits, shift: Int) -> Filter {
@@ -27,7 +30,7 @@ pub fn Filter.mirrored(half: [Int], length: Size, bits: Bits, shift: Int) -> Fil
   proved require every tap in half { fits_word(tap, bits) }
 
   claim result.bits == bits and result.shift == shift and result.taps.size == length
-  claim result.taps[length / 2..] == half
+  claim result.taps[length / 2..] == half and not result.is_unity
 
   taps = List.filled_by(length, i => half[max(i, length - 1 - i) - length / 2])
   Filter { bits, shift, taps }
@@ -38,6 +41,9 @@ pub fn Filter.unity(outer: [Int], length: Size, bits: Bits, shift: Int) -> Filte
   require outer.size + 1 == (length + 1) / 2
   proved require every tap in outer { fits_word(tap, bits) }
   proved require middle_for_unity(outer, length, bits, shift) is not none
+
+  claim result.bits == bits and result.shift == shift and result.taps.size == length
+  claim result.is_unity
 
   middle = middle_for_unity(outer, length, bits, shift) else panic("it was required")
   taps = outer.reversed() + List.filled(middle_count(length), middle) + outer
@@ -77,6 +83,7 @@ pub fn Filter.gain(self, frequency: F64) -> F64 {
 // Zeros at the ends only add delay.
 pub fn Filter.without_end_zeros(self) -> Filter {
   claim result.bits == @bits and result.shift == @shift and result.taps.size <= @taps.size
+  claim result.is_unity == @is_unity
   spec dropped = (@taps.size - result.taps.size) / 2
   claim result.taps == @taps[dropped..@taps.size - dropped]
   claim every i in 0..dropped { @taps[i] == 0 }

@@ -31,9 +31,17 @@ fn main() -> u8 {
     any cli.read<Options>(_, _, _, _, _) returned options {
       bits == options.bits
         and max_length == options.max_taps
+        and mask.is_unity == options.unity
         and default_limit == 255
         and last read_mask returned accepted
         and identical(accepted, mask)
+    }
+  }
+
+  // With --unity, the filter that's printed adds up to exactly one, whether or not it passes.
+  claim before report.describe(verdict, _) {
+    any cli.read<Options>(_, _, _, _, _) returned options {
+      if options.unity { verdict.filter.adds_up_to_one() }
     }
   }
 
@@ -74,6 +82,8 @@ fn main() -> u8 {
 }
 
 fn read_mask(file: cli.FileOrDash, is_unity: Bool) -> Mask {
+  claim if succeeds { result.is_unity == is_unity }
+
   mask = mask_file.parse(io.reader_or_stdin(file.path()).read_all().utf8_lossy())
   if is_unity { mask.with_unity() } else { mask }
 }

@@ -192,7 +192,10 @@ pub fn frequency_text(frequency: F64, from: Hertz, to: Hertz, rate: Rate) -> Tex
 }
 
 pub fn Mask.new(rate: Rate, take bands: List<Band>) -> Mask {
-  claim if succeeds { result.rate == rate and identical(result.bands, old bands) }
+  claim if succeeds {
+    result.rate == rate and identical(result.bands, old bands) and not result.is_unity
+  }
+
   spec is_usable = (every band in old bands { band.to <= rate / 2.0 })
     and (any band in old bands { band.floor is not none })
   claim if succeeds { is_usable }
@@ -220,6 +223,11 @@ pub fn Mask.new(rate: Rate, take bands: List<Band>) -> Mask {
 
 // The same mask, for a filter that passes a steady level unchanged.
 pub fn Mask.with_unity(self) -> Mask {
+  claim succeeds == every band in @bands { allows_unity(band) }
+  claim if succeeds {
+    result.is_unity and result.rate == @rate and identical(result.bands, @bands)
+  }
+
   if @bands.first_where(band => not band.has_room_for_unity()) is some(band) {
     fail Refusal.no_room_for_unity(band)
   }
@@ -227,7 +235,15 @@ pub fn Mask.with_unity(self) -> Mask {
   Mask { ..self, top: max(@top, 0.0), is_unity: true }
 }
 
+spec fn allows_unity(band: Band) -> Bool {
+  if band.covers(0.0) {
+    band.ceiling_at(0.0) > 0.0 and if band.floor_at(0.0) is some(floor) { floor < 0.0 }
+  }
+}
+
 fn Band.has_room_for_unity(self) -> Bool {
+  claim result == allows_unity(self)
+
   @from > 0.0 or (@floor?.start() else -F64.infinity()) < 0.0 < @ceiling.start()
 }
 

@@ -31,7 +31,7 @@ data Peak { index: Int, side: Side, ripple: F64 }
 
 // The least ripple, on a corridor that gains points until they hide no crest that matters.
 pub fn minimize_true_ripple(edit corridor: Corridor) -> Ideal {
-  claim corridor.length == old corridor.length
+  claim corridor.length == old corridor.length and corridor.is_unity() == old corridor.is_unity()
 
   var ideal = minimize_ripple(corridor)
   for _ in 0..max_refinements {

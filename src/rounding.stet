@@ -21,6 +21,7 @@ pub data Rounded { filter: Filter, ripple: F64 }
 // `ideal` has the corridor's free taps.
 pub fn search(corridor: Corridor, ideal: [F64], bits: Bits) -> Rounded {
   claim result.filter.bits == bits and result.filter.taps.size == corridor.length
+  claim result.filter.is_unity == corridor.is_unity()
 
   Start { shift, scaled, rounded } = if corridor.is_unity() {
     unity_start(corridor, ideal, bits)
