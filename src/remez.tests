@@ -1,3 +1,4 @@
+import math { pi }
 import random
 import ./mask { Mask }
 import ./samples {
@@ -18,7 +19,21 @@ fn is_optimal(corridor: Corridor, ideal: Ideal, slack: F64 = 1e-5) -> Bool {
   sides.dedup()
   is_held_by_null =
     corridor.length % 2 == 0 and corridor.points[corridor.points.size - 1].ripple(0.0) >= nearly
-  sides.size > ideal.free.size or is_held_by_null or ideal.ripple <= 0.001
+  sides.size > ideal.free.size
+    or is_held_by_null
+    or ideal.ripple <= 0.001
+    or (corridor.is_unity() and is_held_by_unity(corridor, nearly))
+}
+
+// Whether a point is so near 0 Hz that no filter with less ripple than this can get there from 1.
+// Such a filter's amplitude has a bound, and so has its curvature (Bernstein's inequality).
+fn is_held_by_unity(corridor: Corridor, ripple: F64) -> Bool {
+  bound = corridor.points.map(point => point.target.high + ripple * point.room_above()).max()
+    else panic("there are points")
+  corridor.points.any(point => {
+    drift = bound * (pi * F64(corridor.length) * point.frequency).powi(2) / 2.0
+    point.ripple_above(1.0 - drift) >= ripple
+  })
 }
 
 test "one tap splits the difference between a passband and a stopband" {
@@ -55,6 +70,12 @@ test "a mask with unity gets the least ripple" (seed: u64, length: ShortLength) 
   corridor = Corridor(random_unity_mask(seed), length)
   ideal = minimize_ripple(corridor)
   expect ideal.free.size == (length - 1) / 2 and is_optimal(corridor, ideal)
+}
+
+test "a stopband that starts a hair above 0 Hz sets the least ripple by itself" {
+  (seed, length) = each((6362, 3), (21543, 24), (28272, 33))
+  corridor = Corridor(random_unity_mask(u64(seed)), length)
+  expect is_optimal(corridor, minimize_ripple(corridor))
 }
 
 type Depth = Int where 100 <= it <= 200
