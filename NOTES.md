@@ -9,7 +9,7 @@ None.
 3. PASS means that the published integers meet every band at every frequency of the dense grid, and FAIL means that they don't.
 4. A band's margin is its worst on that grid. The report never shows more room than there is.
 5. A mask whose bands contradict each other is refused before any design is tried, and bands that agree are never called contradictory. Limits that meet anywhere, even between grid frequencies, are refused, and limits that keep 1e-9 dB of room everywhere never are.
-6. The unrounded design has the least worst ripple that its length allows, or uses under 0.1% of the mask's room, whether its limits are flat or slope. This holds up to 255 taps if the mask's limits are under 160 dB apart, and below 200 taps if they're up to 180 dB apart, as long as no band's own limits are within 1e-8 dB of each other.
+6. The unrounded design has the least worst ripple that its length allows, or uses under 0.1% of the mask's room, whether its limits are flat or slope. This holds up to 255 taps if the mask's limits are under 160 dB apart, and below 200 taps if they're up to 180 dB apart, as long as no band's own limits are within 1e-8 dB of each other. With `--unity`, it's the least among filters that add up to one, 0 dB counts as a limit, and it has to be 1e-14 dB or more from a band's limits at 0 Hz.
 7. Setting `--max-taps` to the length of the filter that the default limit passed with, or anything from there to 255, gives that filter again, whether the mask's limits are flat or slope. This outranks a quick FAIL, and covers only a filter that the default limit passes with.
 8. No printed filter, passing or failing, is longer than `--max-taps`.
 9. A slope is exactly my two numbers at its band's edges, and never goes beyond them in between.

@@ -42,6 +42,7 @@ A margin is the distance to the band's nearer limit, and is negative outside it.
 
 - `--bits N` is the two's complement word size, from 2 to 53. The default is 16.
 - `--max-taps N` is the longest filter to print. The default is 255.
+- `--unity` makes the gain at 0 Hz exactly 0 dB.
 - `-` in place of a file reads the mask from standard input.
 
 It exits with 0 for PASS, 1 for FAIL, 2 if the mask or an option is refused, and 3 if the output couldn't be written.
@@ -73,7 +74,26 @@ At 5 bits, its report has these tables:
 - Each end is from -200 to 200. A slope needs a band whose edges differ, and `log` needs one that starts above 0 Hz. In such a band, `A:A` and `A:A:log` are the flat limit `A`.
 - A lowest gain that touches or crosses a highest gain anywhere is refused. If either slopes, the message gives the frequency where they clash worst, and room of under 1e-9 dB may count as none.
 
-The next three sections hold for slopes too.
+### A steady level
+
+The first example's coefficients add up to 4056, and not 4096, so a flat gray picture would lose 1% of its brightness. With `--unity`, coefficients that are multiplied by 2^-k add up to exactly 2^k. That's so on FAIL too, and whether or not a band covers 0 Hz. The report has the same form, and here ends with:
+
+    $ tmp/main masks/lowpass.mask --bits 12 --unity
+    ...
+    Coefficients (multiply each by 2^-12)
+       5     1  -16  -26     0    44   38  -40
+     -92    -7  143  124  -139  -330  -12  812
+    1543  1543  812  -12  -330  -139  124  143
+      -7   -92  -40   38    44     0  -26  -16
+       1     5
+
+This mask takes 33 or 34 taps in every word from 12 to 53 bits. One that wants a very different gain near 0 Hz takes more than it does without the option.
+
+Each band that covers 0 Hz must have its highest gain there above 0 dB, and any lowest gain below 0 dB. A limit of exactly 0 dB leaves no room. Otherwise it exits with 2, and names the first such band:
+
+    maskfit: --unity needs room around 0 dB at 0 Hz, and band cap leaves none
+
+The next three sections hold for slopes and for `--unity` too.
 
 ### The length limit
 
@@ -85,7 +105,7 @@ A fit of 150 taps takes under a second, and one of 1,000 about a minute. If the 
 
 ### Where no band applies
 
-The gain there isn't judged, but the design holds it to 6 dB above the mask's highest limit, counting a slope's higher end. That can double the taps. At 24 bits this mask takes 83 without its last line, and 36 with it, since one band over all frequencies lifts the hold to its own ceiling:
+The gain there isn't judged, but the design holds it to 6 dB above the mask's highest limit, counting a slope's higher end, and with `--unity`, 0 dB. That can double the taps. At 24 bits this mask takes 83 without its last line, and 36 with it, since one band over all frequencies lifts the hold to its own ceiling:
 
     rate 2
     band pass 0.3   0.32  -1    1
@@ -94,13 +114,14 @@ The gain there isn't judged, but the design holds it to 6 dB above the mask's hi
 
 ### The least ripple
 
-Before rounding, a design has the least worst ripple that its length allows, or uses under 0.1% of the mask's room. That holds up to 255 taps if the mask's limits are under 160 dB apart, and below 200 taps if they're up to 180 dB apart, as long as no band's own limits are within 1e-8 dB of each other. These bounds were measured on random masks. Beyond them, double precision can mislead the exchange. The mask is still tried, and the verdict is true of the computed gain, but the run can be slow, the filter longer than it need be, and the advice on FAIL wrong.
+Before rounding, a design has the least worst ripple that its length allows, or uses under 0.1% of the mask's room. That holds up to 255 taps if the mask's limits are under 160 dB apart, and below 200 taps if they're up to 180 dB apart, as long as no band's own limits are within 1e-8 dB of each other. With `--unity`, it's the least among filters that add up to one, 0 dB counts as a limit, and it has to be 1e-14 dB or more from a band's limits at 0 Hz. These bounds were measured on random masks. Beyond them, double precision can mislead the exchange. The mask is still tried, and the verdict is true of the computed gain, but the run can be slow, the filter longer than it need be, and the advice on FAIL wrong.
 
 ## What's proved
 
 The proofs cover every run that finishes. They don't rule out a panic in the numerical code, and they stop before the verdict is turned into text.
 
 - The filter that is judged is exactly symmetric and no longer than `--max-taps`, and every coefficient fits `--bits`.
+- With `--unity`, its coefficients add up to exactly one at its scale, whether it passes or fails. Its gain at 0 Hz is then taken as 0 dB, and not computed.
 - It passes just when its computed gain is within every band's limits at every frequency of that band's grid. For a slope, those are the limits computed at that frequency.
 - A slope is exactly its two numbers at its band's edges, and never goes beyond them. That it's straight in between is only tested.
 - A grid runs from one edge of its band to the other, and never leaves it. At sample rates from 1e-20 to 1e20 Hz, no step is wider than 1/1024 of the band, or than the rate divided by 256 times the taps, give or take 1e-13 of the rate for rounding. A `log` slope keeps all those frequencies, and adds 1,025 within the band. That they're in equal ratio, and in order, is only tested.
@@ -110,6 +131,7 @@ The proofs cover every run that finishes. They don't rule out a panic in the num
 - Under a limit below 255, it also searches up to 255, unless it has ruled out a fit. If that search passes within the limit, its verdict is the one returned. That this search starts where the default's does, and that a fit is rightly ruled out, are only tested.
 - A mask is refused if, at any frequency, a flat lowest gain reaches a flat highest gain. If either slopes, it's refused if they meet at an end of their overlap. That it's refused when they only meet in between is only tested. The design can only be given a mask that wasn't refused.
 - Bands that agree are accepted, as long as they end by half the sample rate and one has a lowest gain. Where either limit slopes, that's proved for limits that are computed to keep 1e-9 dB of room.
+- A mask that's otherwise accepted is refused for `--unity` just when a band leaves no room around 0 dB at 0 Hz. That the first such band is named is only tested.
 - The command designs for the mask and options that it read, and prints the report of that design. Apart from `--help`, it exits with 0 only for a pass, with 1 only for a failure, and with 2 just when no design was tried. That it reads a good mask, and doesn't refuse it, is only tested.
 
 ## What's only tested
@@ -117,9 +139,10 @@ The proofs cover every run that finishes. They don't rule out a panic in the num
 - The gain's formula, in double precision. Nothing is claimed between grid points, where a null can hide from a very low floor.
 - A slope's formula, and finding where two limits clash worst. Random pairs of every form are moved until they cross, touch or keep 1e-9 dB, as measured by a separate search.
 - That the even grid's steps are all equal, and their width at more extreme rates.
-- That the exchange reaches the least ripple, by the alternation theorem on random masks, with stopbands down to -200 dB and up to 70 taps, and on sloped masks up to 40 taps.
-- That a length which fits before rounding passes in a 53-bit word, on random masks with a tight ceiling over all their bands, and on sloped ones.
-- That a lower limit gives the default's pass, and otherwise what its own search finds, on random flat and sloped masks in short words and on a few extreme ones. Ruling out a fit assumes that the gain keeps one sign in all bands that have a floor, as the design does.
-- That the search for integers is never worse than plain rounding.
-- That the filter is short. At 24 bits it has exactly the least possible length on random Dolph-Chebyshev masks. At 12 bits or more, a random mask that's drawn around a known filter is met by one that's no longer, even after its limits are loosened, or with slopes across its transitions. In shorter words only fixed masks are tested, and a known filter can be missed.
+- That the exchange reaches the least ripple, by the alternation theorem on random masks, with stopbands down to -200 dB and up to 70 taps, and on sloped masks and with `--unity` up to 40 taps.
+- That a length which fits before rounding passes in a 53-bit word, on random masks with a tight ceiling over all their bands, on sloped ones, and with `--unity`.
+- That a lower limit gives the default's pass, and otherwise what its own search finds, on random flat and sloped masks in short words, with `--unity` too, and on a few extreme ones. Ruling out a fit assumes that the gain keeps one sign in all bands that have a floor, and with `--unity` at 0 Hz, as the design does.
+- That the search for integers is never worse than plain rounding, without `--unity`.
+- That masks get the answers that they got before `--unity`, on the fixed reports in the tests.
+- That the filter is short. At 24 bits it has exactly the least possible length on random Dolph-Chebyshev masks. At 12 bits or more, a random mask that's drawn around a known filter is met by one that's no longer, even after its limits are loosened, or with slopes across its transitions. With `--unity`, the same is tested on Dolph-Chebyshev masks and around known lowpass filters. In shorter words only fixed masks are tested, and a known filter can be missed.
 - Reading the mask, choosing the second and third tightest frequencies, and printing. test/recheck.py judges the printed integers again by a separate calculation, and holds every printed margin, gain, limit and frequency to its last place.
