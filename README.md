@@ -118,21 +118,38 @@ Before rounding, a design has the least worst ripple that its length allows, or 
 
 ## What's proved
 
-The proofs cover every run that finishes. They don't rule out a panic in the numerical code, and they stop before the verdict is turned into text.
+The proofs start from the mask as it was read, and stop before the verdict is turned into text. Reading the mask and printing the report are only tested, and so are the formulas for a gain and for a slope. So "gain" and "limit" below mean the values that the program computes. The proofs cover every run that finishes, and don't rule out a panic in the numerical code.
 
-- The filter that is judged is exactly symmetric and no longer than `--max-taps`, and every coefficient fits `--bits`.
-- With `--unity`, its coefficients add up to exactly one at its scale, whether it passes or fails. Its gain at 0 Hz is then taken as 0 dB, and not computed.
-- It passes just when its computed gain is within every band's limits at every frequency of that band's grid. For a slope, those are the limits computed at that frequency.
-- A slope is exactly its two numbers at its band's edges, and never goes beyond them. That it's straight in between is only tested.
-- A grid runs from one edge of its band to the other, and never leaves it. At sample rates from 1e-20 to 1e20 Hz, no step is wider than 1/1024 of the band, or than the rate divided by 256 times the taps, give or take 1e-13 of the rate for rounding. A `log` slope keeps all those frequencies, and adds 1,025 within the band. That they're in equal ratio, and in order, is only tested.
-- The verdict has a row for each of the mask's bands, in order. A row is ok just when the filter meets that band, and its margin is that band's worst on the grid.
-- Each of a row's one to three tightest frequencies is on the grid, with the gain and margin that are computed there. The first has the band's margin, unless that is NaN.
-- From the length that it found to fit before rounding, the search skips none, and it fails only after trying `--max-taps`. If the integers that it found at some length pass, are within `--max-taps` once their end zeros are dropped, and have a ripple that the design measures as within the limits, they're the ones returned. That it starts at the right length and finds good integers is only tested.
-- Under a limit below 255, it also searches up to 255, unless it has ruled out a fit. If that search passes within the limit, its verdict is the one returned. That this search starts where the default's does, and that a fit is rightly ruled out, are only tested.
-- A mask is refused if, at any frequency, a flat lowest gain reaches a flat highest gain. If either slopes, it's refused if they meet at an end of their overlap. That it's refused when they only meet in between is only tested. The design can only be given a mask that wasn't refused.
-- Bands that agree are accepted, as long as they end by half the sample rate and one has a lowest gain. Where either limit slopes, that's proved for limits that are computed to keep 1e-9 dB of room.
-- A mask that's otherwise accepted is refused for `--unity` just when a band leaves no room around 0 dB at 0 Hz. That the first such band is named is only tested.
-- The command designs for the mask and options that it read, and prints the report of that design. Apart from `--help`, it exits with 0 only for a pass, with 1 only for a failure, and with 2 just when no design was tried. That it reads a good mask, and doesn't refuse it, is only tested.
+The filter, whether it passes or fails:
+
+- It's exactly symmetric and no longer than `--max-taps`, and every coefficient fits `--bits`.
+- With `--unity`, its coefficients add up to exactly one at its scale. So its gain at 0 Hz is taken as 0 dB, and not computed.
+
+The verdict:
+
+- The filter passes just when its gain is within every band's limits, at every frequency of that band's grid. Nothing is proved of the gain between those frequencies, or of the 6 dB hold where no band applies.
+- Each band has a row, in order. The row is ok just when the filter meets that band, and its margin is the band's worst on the grid.
+- Each band lists one to three tightest frequencies. They're on the grid, with the gain and margin there. The first is the band's worst, unless its margin is NaN.
+- A slope is exactly its two numbers at its band's edges, and never goes beyond them.
+- A band's grid runs from one edge to the other, and never leaves the band. No step is wider than 1/1024 of the band, or than rate ÷ (256 × taps). The steps are proved at rates from 1e-20 to 1e20 Hz, give or take 1e-13 of the rate.
+- A `log` slope adds 1,025 frequencies within the band. That they're in equal ratio, and in order, is only tested.
+
+Refusals:
+
+- A mask is refused if a lowest gain reaches a highest gain anywhere. Where either slopes, that's proved only at the two ends of their overlap, and tested in between.
+- Bands that agree are accepted, as long as they end by half the sample rate and one has a lowest gain. Where either limit slopes, agreeing means keeping 1e-9 dB of room.
+- `--unity` refuses an otherwise good mask just when a band leaves no room around 0 dB at 0 Hz. That the first such band is named is only tested.
+
+The search:
+
+- Once it finds a length that fits before rounding, it skips no length from there, and fails only after trying `--max-taps`. That it starts at the right length and finds good integers is only tested.
+- It never passes over integers that it found, if they're short enough and both the verdict and the design's own measure of ripple accept them.
+- With `--max-taps` below 255, it also searches up to 255, unless it has ruled out a fit. If that search passes with a filter that's short enough, that's the answer. That it's the same search as the default's, and that a fit is rightly ruled out, are only tested.
+
+The command:
+
+- It designs for the mask and options that it read, and reports that design. No design is tried for a refused mask.
+- Apart from `--help`, it exits with 0 only for a pass, with 1 only for a failure, and with 2 just when no design was tried.
 
 ## What's only tested
 
@@ -144,5 +161,5 @@ The proofs cover every run that finishes. They don't rule out a panic in the num
 - That a lower limit gives the default's pass, and otherwise what its own search finds, on random flat and sloped masks in short words, with `--unity` too, and on a few extreme ones. Ruling out a fit assumes that the gain keeps one sign in all bands that have a floor, and with `--unity` at 0 Hz, as the design does.
 - That the search for integers is never worse than plain rounding, without `--unity`.
 - That masks get the answers that they got before `--unity`, on the fixed reports in the tests.
-- That the filter is short. At 24 bits it has exactly the least possible length on random Dolph-Chebyshev masks. At 12 bits or more, a random mask that's drawn around a known filter is met by one that's no longer, even after its limits are loosened, or with slopes across its transitions. With `--unity`, the same is tested on Dolph-Chebyshev masks and around known lowpass filters. In shorter words only fixed masks are tested, and a known filter can be missed.
+- That the filter is short. At 24 bits it has exactly the least possible length on random Dolph-Chebyshev masks. At 12 bits or more, a random mask that's drawn around a known filter is met by one that's no longer, even after its limits are loosened, or with slopes across its transitions. With `--unity`, the same is tested on Dolph-Chebyshev masks and around known lowpass filters. In shorter words only fixed masks are tested. On other masks a known filter can be missed, even at 16 bits.
 - Reading the mask, choosing the second and third tightest frequencies, and printing. test/recheck.py judges the printed integers again by a separate calculation, and holds every printed margin, gain, limit and frequency to its last place.
