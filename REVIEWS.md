@@ -43,3 +43,36 @@ These aren't counted as bugs, but could hurt a user. The rate is 48000 unless it
 - **Many bands make a FAIL slow.** The ticket's mask, cut into 833 bands, takes a minute to fail at 8 bits.
 - **A lone carriage return doesn't end a comment.** In a file with mixed line ends, the band after it is dropped, and the rest can pass.
 - **The hold and the single polarity cost taps,** as NOTES.md has settled: 83 against 36 in README.md's example of the hold. With `--unity`, `11800 12200 -1 1` and `7900 8100 none -30` take 7, though `1 -1 1` meets them. I couldn't get a null to hide between the grid's points.
+
+## 2027-01-09, second review, at eb61938
+
+The code is as it was in the review above, so its two bugs stand. I looked where it didn't.
+
+Tried: `--max-taps` from 256 to 4096, on about 1,000 masks; 24,000 masks of overlapping bands, drawn around known filters at other rates and gains; 13,000 extreme masks; 3,000 pairs of slopes that cross or nearly touch, against a 60-digit calculation; the printed tables of 7,700 runs; the same mask reordered, repeated, loosened, and in each of many words; and odd options. I found no wrong verdict, refusal or printed number. The masks around known filters never took more taps than those filters, at 32 and 53 bits. Nothing panicked at the default limit.
+
+### Bugs
+
+**3. A sharp mask can panic under a raised `--max-taps`, even where a filter exists.** With `--max-taps 2000`:
+
+    rate 48000
+    band pass 0    8000  -0.1 0.1
+    band stop 8070 24000 none -60
+
+- Right: a report, and exit 0 or 1. `--max-taps` has no upper bound, and at 255 and at 1500 the program itself says to raise it. At `--bits 24` it should pass: with the passband tightened to `-0.08 0.08`, the program finds 1,774 taps, and by a separate calculation those meet this mask too.
+- Seen: after about 30 seconds, no report, exit 101, and `stopped: Panic at src/rounding.stet:117 "it's near the word's range"`. It's the same at 16, 24 and 53 bits, and with `--unity` at 24.
+- With the stopband from 8030 Hz, it panics in 7 seconds at `--max-taps 1500`, where 1400 gives an ordinary FAIL.
+- The lowest limit at which I saw it is 1000, a length that README.md gives a time for. This takes 3 seconds, with `--unity --max-taps 1000`, and should be a FAIL:
+
+      rate 48000
+      band pass 0    7500  -1   1
+      band stop 7520 24000 none -80
+
+**More on bug 1: it happens at the default `--max-taps` too.** With `--unity --bits 6` at rate 48000, the bands `0 3000 -0.05 0.05` and `11000 13000 none -80` pass with 48 taps. They peak at 6.84 dB, where the hold is 6.07 dB.
+
+### For the owner to decide
+These aren't counted as bugs, but could hurt a user. The rate is 48000.
+
+- **A mask can fail where a stricter one passes, at 12 bits.** The bands `0 0 -0.05 0.05` and `17000 24000 -20.005 -19.995` fail at every length up to 255. Add `5666 11334 none -10`, and 11 taps pass. With `--unity`, the shelf `0 1250 -0.01 0.01` and `15750 24000 -3.01 -2.99` fails too, and passes with 69 taps once `8000 14250 none -30` is added. I saw it up to 14 bits, always with a band of ±0.02 dB or less. README.md says that FAIL doesn't show a mask to be impossible, but an editor would conclude that the word is too small.
+- **A FAIL can print a filter of nothing but zeros.** At `--bits 8`, `0 6000 -3 3` and `8000 24000 none -80` give 47 zeros. The stopband is "ok" by `Infinity`, and the passband fails by `-Infinity`, though it's the stopband that the word is too small for. Silence does have the least ripple, but it points the editor to the wrong band.
+- **If the word is too small, raising `--max-taps` is very slow,** and the advice on FAIL offers it. masks/lowpass.mask at `--bits 6` fails in 4 seconds at 255, 20 at 400 and 70 at 512, with 26 taps each time. At 1000 I stopped it after nine minutes, with nothing printed.
+- **A tight slope that reaches 0 Hz or half the rate can be out of reach without `--unity` too,** since every filter is level or zero there. `0 1500 -0.05:-12.05 0.05:-11.95` with `6750 19500 none -30` fails at 255 taps of 24 bits, and the advice is only to raise `--max-taps`.
