@@ -399,6 +399,27 @@ test "the help describes slopes" with scenarios {
   })
 }
 
+const five_tap_report = """
+  PASS: the mask is met by 5 taps of 5 bits
+
+  Margins (Hz, dB)
+  band   from     to  lowest  highest  margin
+  pass      0   3000      -1        1  0.4465  ok
+  stop  15000  24000    none      -26  4.1029  ok
+
+  Tightest frequencies (Hz, dB)
+  band  frequency      gain   margin
+  pass     3000.0   -0.5534   0.4465
+  pass        0.0    0.2673   0.7327
+  stop    24000.0  -30.1030   4.1029
+  stop    15000.0  -34.0554   8.0554
+  stop    17575.2  -39.6454  13.6454
+
+  Coefficients (multiply each by 2^-5)
+  3  8  11  8  3
+
+  """
+
 test "--unity makes the coefficients add up to one, where they otherwise wouldn't" with scenarios {
   mask = "rate 48000\nband pass 0 3000 -1 1\nband stop 15000 24000 none -26\n"
   unity = """
@@ -419,29 +440,8 @@ test "--unity makes the coefficients add up to one, where they otherwise wouldn'
 
     """
 
-  usual = """
-    PASS: the mask is met by 5 taps of 5 bits
-
-    Margins (Hz, dB)
-    band   from     to  lowest  highest  margin
-    pass      0   3000      -1        1  0.4465  ok
-    stop  15000  24000    none      -26  4.1029  ok
-
-    Tightest frequencies (Hz, dB)
-    band  frequency      gain   margin
-    pass     3000.0   -0.5534   0.4465
-    pass        0.0    0.2673   0.7327
-    stop    24000.0  -30.1030   4.1029
-    stop    15000.0  -34.0554   8.0554
-    stop    17575.2  -39.6454  13.6454
-
-    Coefficients (multiply each by 2^-5)
-    3  8  11  8  3
-
-    """
-
   expect_pass(mask, "--bits 5 --max-taps 5 --unity", unity)
-  expect_pass(mask, "--bits 5 --max-taps 5", usual)
+  expect_pass(mask, "--bits 5 --max-taps 5", five_tap_report)
 }
 
 test "--unity works under a slope, and takes no value" with scenarios {
@@ -525,5 +525,39 @@ test "a mask that's refused without --unity gets the same message with it" with 
 test "the help describes --unity" with scenarios {
   with_tool(() => {
     expect run_command("--help").stdout.contains("--unity       make the gain at 0 Hz exactly 0 dB")
+  })
+}
+
+test "a lone carriage return ends a comment, so the band after it is judged" with scenarios {
+  mask = "rate 48000\nband pass 0 8000 -0.1 0.1 # flat\rband stop 12000 24000 none -60"
+  with_tool(() => {
+    result = run_command("-", input: mask)
+    expect result.stdout.starts_with("PASS: the mask is met by 33 taps of 16 bits\n")
+    expect result == run_command("-", input: mask.replace("\r", "\n"))
+  })
+}
+
+test "carriage returns can end some of a mask's lines, or all of them" with scenarios {
+  mask = each(
+    "rate 48000\nband pass 0 3000 -1 1 # flat\rband stop 15000 24000 none -26\n",
+    "# draft\rrate 48000\r\rband pass 0 3000 -1 1\rband stop 15000 24000 none -26\r",
+  )
+
+  expect_pass(mask, "--bits 5 --max-taps 5", five_tap_report)
+}
+
+test "a band after a lone carriage return can contradict another" with scenarios {
+  expect_refusal(
+    "band pass 0 8000 -1 1 # flat\rband cap 4000 24000 none -40\n",
+    "the mask leaves no room from 4000 to 8000 Hz: band pass needs at least -1 dB, "
+      + "and band cap allows at most -40 dB",
+  )
+}
+
+test "a refusal counts lines by every kind of line end" with scenarios {
+  mask = "rate 48000\r\n# draft\r\rband pass 0 8000 -1 1\nband stop 12000 24000 none\r\n"
+  with_tool(() => {
+    expect run_command("-", input: mask)
+      == refused("line 5: expected `rate HZ` or `band NAME FROM TO LOWEST HIGHEST`")
   })
 }
