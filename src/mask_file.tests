@@ -52,3 +52,41 @@ test "a band reads back as it was written" (drawn: Band) {
   expect parse_line("band a {drawn.from} {drawn.to} {floor} {drawn.ceiling}")
     == :band(Band { ..drawn, name: "a" })
 }
+
+table LineEnd     | text: Str {
+  line_feed       | "\n"
+  carriage_return | "\r"
+  both            | "\r\n"
+}
+
+// Other programs end a line at some of these.
+table Lookalike       | text: Str {
+  null                | "\u{0}"
+  vertical_tab        | "\u{b}"
+  form_feed           | "\u{c}"
+  record_separator    | "\u{1e}"
+  next_line           | "\u{85}"
+  line_separator      | "\u{2028}"
+  paragraph_separator | "\u{2029}"
+}
+
+data DrawnLine { has_band: Bool, comment: Lookalike?, end: LineEnd }
+
+test "each line end ends one line and its comment, and nothing else does" (lines: List<DrawnLine>) {
+  var text = "rate 2", names = List<Text>(), end = LineEnd.line_feed
+  for i, line in lines + [DrawnLine { has_band: true, comment: none, end: :both }] {
+    text.add(end.text)
+    if line.has_band {
+      names.push("b{i}")
+      text.add("band b{i} 0 1 -1 1")
+    }
+
+    if line.comment is some(mark) { text.add("# {mark.text}band hidden 0 1 -1 1") }
+    if text.ends_with("\r") and line.end == :line_feed { text.add(" ") }  // Keep these two apart.
+    end = line.end
+  }
+
+  text.add(LineEnd.all[each(0..3)].text)
+  expect parse(text).bands.map(band => band.name) == names
+  expect parse(text + "oops") fails Unreadable.bad_line(lines.size + 3, :unknown_line)
+}
