@@ -13,9 +13,10 @@ None.
 7. Setting `--max-taps` to the length of the filter that the default limit passed with, or anything from there to 255, gives that filter again, whether the mask's limits are flat or slope. This outranks a quick FAIL, and covers only a filter that the default limit passes with.
 8. No printed filter, passing or failing, is longer than `--max-taps`.
 9. A slope is exactly my two numbers at its band's edges, and never goes beyond them in between.
-10. A mask with only flat limits gets the answer that it got before there were slopes, and no slower.
+10. A mask with only flat limits gets the answer that it got before there were slopes, and no slower, except where rules 13 and up call for another.
 11. With `--unity`, the coefficients of every printed filter, passing or failing, add up to exactly one at the printed scale.
-12. Without `--unity`, every mask gets the answer that it got before there was that option, and no slower.
+12. Without `--unity`, every mask gets the answer that it got before there was that option, and no slower, except where rules 13 and up call for another.
+13. Every band that I write is judged, whether my lines end in a line feed, a carriage return or both.
 
 ## Other rules
 - Bands that share an edge overlap, so a passband and a stopband that meet at one frequency are refused.

@@ -12,7 +12,7 @@ Shows that a frequency mask can be met, by finding a short symmetric FIR filter 
     band pass  0      8000   -0.1    0.1
     band stop  12000  24000  none    -60
 
-Bands include their edges, and may overlap, as in masks/voice.mask. A name is one word, and `#` starts a comment.
+Bands include their edges, and may overlap, as in masks/voice.mask. A name is one word, and `#` starts a comment. A line feed, a carriage return, or the two in that order each end one line and any comment on it, and nothing else does.
 
     $ tmp/main masks/lowpass.mask --bits 12
     PASS: the mask is met by 34 taps of 12 bits

@@ -30,7 +30,8 @@ type Line = blank | rate(Rate) | band(Band)
 // Fails with an Unreadable, or with the mask's own Refusal.
 pub fn parse(text: Str) -> Mask {
   var rate: Rate? = none, bands = List<Band>()
-  for index, written in text.trim_prefix("\u{feff}").lines() {
+  with_line_feeds = text.trim_prefix("\u{feff}").replace("\r\n", "\n").replace("\r", "\n")
+  for index, written in with_line_feeds.lines() {
     line = parse_line(written) catch mistake { fail Unreadable.bad_line(index + 1, mistake) }
     match line {
       :blank => {}
