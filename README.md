@@ -103,6 +103,8 @@ To keep the promise, a lower limit makes the default's search too, and can take 
 
 A fit of 150 taps takes under a second, and one of 1,000 about a minute. If the word is too small, trying every length up to 255 takes about ten seconds. A mask with a ceiling over 6 dB above all its floors is designed twice at each length, which can double the time.
 
+Above 255 taps there's no such promise. If the word is too small, every length is still tried, and each doubling of `--max-taps` takes about 16 times as long: a minute or more at 512, and a quarter of an hour or more at 1,000.
+
 ### Where no band applies
 
 The gain there isn't judged, but the design holds it to 6 dB above the mask's highest limit, counting a slope's higher end, and with `--unity`, 0 dB. That can double the taps. At 24 bits this mask takes 83 without its last line, and 36 with it, since one band over all frequencies lifts the hold to its own ceiling:

@@ -166,14 +166,9 @@ fn Walk.descend(edit self, directions: [List<Int>]) {
 }
 
 fn Walk.step_if_better(edit self, first: Move, second: Move) {
-  // With unity in a short word, many good moves overflow the middle tap. That's quicker to see than
-  // that no point objects, but slower than asking the likeliest ones.
-  asked_first = if @corridor.is_unity() {
-    min(prime_suspects, @suspects.size)
-  } else {
-    @suspects.size
-  }
-
+  // In a short word, many good moves overflow a tap. That's quicker to see than that no point
+  // objects, but slower than asking the likeliest ones.
+  asked_first = min(prime_suspects, @suspects.size)
   if @finds_objection(first, second, 0, asked_first) { return }
 
   free = List.filled_by(@free.size, i => @free[i] + first.change[i] + second.change[i])
