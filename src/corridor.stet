@@ -111,7 +111,10 @@ pub fn Corridor.effect_of(self, change: [F64]) -> List<F64> {
   require change.size == @waves.size
 
   var effect = List.filled(@points.size, 0.0)
-  for pair, tap in change { add_scaled(edit effect, tap, @waves[pair]) }
+  for pair, tap in change {
+    if tap != 0.0 { add_scaled(edit effect, tap, @waves[pair]) }
+  }
+
   effect
 }
 

@@ -120,6 +120,10 @@ fn nearest_int(value: F64) -> Int {
 // A change to the taps, and what it adds to the response.
 data Move { change: List<Int>, response: List<F64> }
 
+fn Move.reversed(self) -> Move {
+  Move { change: @change.map(step => -step), response: @response.map(effect => -effect) }
+}
+
 type Walk {
   corridor: read Corridor,
   bits: Bits,
@@ -151,8 +155,8 @@ fn Walk.stay(self) -> Move { @move_by(List.filled(@free.size, 0)) }
 
 // Steps either way along one or two directions at a time, until no such step lowers the ripple.
 fn Walk.descend(edit self, directions: [List<Int>]) {
-  changes = directions + directions.map(direction => direction.map(step => -step))
-  moves = changes.map(change => @move_by(change))
+  var moves = directions.map(direction => @move_by(direction))
+  moves.append(moves.map(move => move.reversed()))
   stay = @stay()
   loop {
     before = @ripple
