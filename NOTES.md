@@ -17,6 +17,7 @@ None.
 11. With `--unity`, the coefficients of every printed filter, passing or failing, add up to exactly one at the printed scale.
 12. Without `--unity`, every mask gets the answer that it got before there was that option, and no slower, except where rules 13 and up call for another.
 13. Every band that I write is judged, whether my lines end in a line feed, a carriage return or both.
+14. A mask that isn't refused never ends in a panic, whatever `--max-taps` is.
 
 ## Other rules
 - Bands that share an edge overlap, so a passband and a stopband that meet at one frequency are refused.

@@ -9,16 +9,30 @@ import ./linear { add_scaled }
 // Two steps trade places if that cuts the first one's squared length to this fraction.
 const swap_threshold = 0.9
 
-pub type Lattice {
-  pub readonly steps: List<List<F64>>,  // They hold whole numbers.
+// Two of these and a tap add up within an Int.
+pub type Offset = Int where -(1 << 61) <= it <= 1 << 61
+
+// An integer point that's close to the goal, and steps that lead from there to any other.
+pub data Guide { near_point: List<Offset>, steps: List<List<Offset>> }
+
+// The cost of an offset x from the goal is the sum of costs[i][j] * x[i] * x[j]. Each row of
+// `costs` may end at the diagonal. Returns none only if that cost isn't clearly positive, or the
+// goal is out of range.
+pub fn guide_to(costs: [List<F64>], goal: [F64]) -> Guide? {
+  // With hundreds of coordinates, rounding errors can grow from each step to the next until they're
+  // all that's left. Steps of one coordinate are then the best there are.
+  Lattice.reduced(costs, goal).guide() else Lattice(costs, goal).guide()
+}
+
+type Lattice {
+  steps: List<List<F64>>,  // They hold whole numbers.
   // The steps where cost is squared length. Each image is 0 after its own index.
   images: List<List<F64>>,
   goal_image: List<F64>,
 }
 
-// The cost of an offset x from the goal is the sum of costs[i][j] * x[i] * x[j], which has to be
-// positive. Each row of `costs` may end at the diagonal.
-pub fn Lattice.reduced(costs: [List<F64>], goal: [F64]) -> Lattice {
+// Each step moves one coordinate by 1.
+fn Lattice.new(costs: [List<F64>], goal: [F64]) -> Lattice {
   require costs.size == goal.size
 
   images = cholesky(costs)
@@ -28,13 +42,28 @@ pub fn Lattice.reduced(costs: [List<F64>], goal: [F64]) -> Lattice {
   var steps = List.filled(goal.size, List.filled(goal.size, 0.0))
   for i in 0..goal.size { steps[i][i] = 1.0 }
 
-  var lattice = Lattice { steps, images, goal_image }
+  Lattice { steps, images, goal_image }
+}
+
+fn Lattice.reduced(costs: [List<F64>], goal: [F64]) -> Lattice {
+  var lattice = Lattice(costs, goal)
   lattice.reduce()
   lattice
 }
 
-// An integer point that's close to the goal.
-pub fn Lattice.near_point(self) -> List<F64> {
+fn Lattice.guide(self) -> Guide? {
+  var steps = List<List<Offset>>()
+  for step in @steps { steps.push(try offsets_of(step)) }
+  Guide { near_point: try offsets_of(@near_point()), steps }
+}
+
+fn offsets_of(whole_numbers: [F64]) -> List<Offset>? {
+  var offsets = List<Offset>()
+  for number in whole_numbers { offsets.push(try Offset.of(try number.to_int())) }
+  offsets
+}
+
+fn Lattice.near_point(self) -> List<F64> {
   var point = List.filled(@steps.size, 0.0), remaining = copy @goal_image
   for i, image in reverse @images {
     count = (remaining[i] / image[i]).round()

@@ -2,7 +2,7 @@
 import math { dot }
 import ./corridor { Corridor }
 import ./filter { Bits, Filter, fits_word, least_unity_shift, middle_for_unity }
-import ./lattice { Lattice }
+import ./lattice { Offset }
 
 // Any less isn't worth a step, and in a long word there could be billions of such steps.
 const least_improvement = 1e-4
@@ -33,12 +33,12 @@ pub fn search(corridor: Corridor, ideal: [F64], bits: Bits) -> Rounded {
 
   // One step of one tap can be more than a stopband has room for. The lattice's steps change many
   // taps at once, in ways that move the error to where there is room.
-  lattice = Lattice.reduced(
-    error_costs(corridor),
-    List.filled_by(scaled.size, i => scaled[i] - F64(rounded[i])),
-  )
-  walk.step_if_better(walk.move_by(lattice.near_point().map(nearest_int)), walk.stay())
-  walk.descend(lattice.steps.map(step => step.map(nearest_int)))
+  goal = List.filled_by(scaled.size, i => scaled[i] - F64(rounded[i]))
+  if lattice.guide_to(error_costs(corridor), goal) is some(guide) {
+    walk.step_if_better(walk.move_by(guide.near_point), walk.stay())
+    walk.descend(guide.steps)
+  }
+
   filter = if corridor.is_unity() {
     Filter.unity(walk.free, corridor.length, bits, shift)
   } else {
@@ -118,7 +118,7 @@ fn nearest_int(value: F64) -> Int {
 }
 
 // A change to the taps, and what it adds to the response.
-data Move { change: List<Int>, response: List<F64> }
+data Move { change: List<Offset>, response: List<F64> }
 
 fn Move.reversed(self) -> Move {
   Move { change: @change.map(step => -step), response: @response.map(effect => -effect) }
@@ -147,14 +147,14 @@ fn Walk.new(corridor: Corridor, take free: List<Int>, bits: Bits, shift: Int) ->
 
 fn unscaled(taps: [Int], shift: Int) -> List<F64> { taps.map(tap => F64(tap).ldexp(-shift)) }
 
-fn Walk.move_by(self, change: [Int]) -> Move {
+fn Walk.move_by(self, change: [Offset]) -> Move {
   Move { change, response: @corridor.effect_of(unscaled(change, @shift)) }
 }
 
 fn Walk.stay(self) -> Move { @move_by(List.filled(@free.size, 0)) }
 
 // Steps either way along one or two directions at a time, until no such step lowers the ripple.
-fn Walk.descend(edit self, directions: [List<Int>]) {
+fn Walk.descend(edit self, directions: [List<Offset>]) {
   var moves = directions.map(direction => @move_by(direction))
   moves.append(moves.map(move => move.reversed()))
   stay = @stay()
