@@ -433,3 +433,10 @@ test "a limit gives the default's pass with unity too" (
   usual = fit(mask, bits, low_default, default_limit: low_default).verdict
   expect_default_pass_or_own_search(mask, bits, each(limit, usual.filter.taps.size), usual)
 }
+
+test "where the word is too small for a stopband, that's the band that fails" {
+  mask = Mask(48000.0, [passband(0.0, 6000.0, -3.0, 3.0), stopband(8000.0, 24000.0, -80.0)])
+  verdict = fit(mask, 8, 60, default_limit: each(60, 64)).verdict
+  expect verdict.filter.taps.any(tap => tap != 0)
+  expect verdict.bands.map(row => row.passes) == [true, false]
+}

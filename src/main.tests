@@ -561,3 +561,28 @@ test "a refusal counts lines by every kind of line end" with scenarios {
       == refused("line 5: expected `rate HZ` or `band NAME FROM TO LOWEST HIGHEST`")
   })
 }
+
+test "a FAIL prints its closest attempt however faint, if it isn't all zeros" with scenarios {
+  mask = "rate 48000\nband pass 0 6000 -3 3\nband stop 8000 24000 none -80\n"
+  with_tool(() => {
+    result = run_command("- --bits 2 --max-taps 1", input: mask)
+    expect result.exit_code == 1 and result.stderr.contains("--max-taps")
+    expect result.stdout == """
+      FAIL: the mask is not met by 1 tap of 2 bits
+
+      Margins (Hz, dB)
+      band  from     to  lowest  highest    margin
+      pass     0   6000      -3        3  -69.2472  FAIL
+      stop  8000  24000    none      -80   -7.7529  FAIL
+
+      Tightest frequencies (Hz, dB)
+      band  frequency      gain    margin
+      pass        0.0  -72.2472  -69.2472
+      stop     8000.0  -72.2472   -7.7529
+
+      Coefficients (multiply each by 2^-12)
+      1
+
+      """
+  })
+}

@@ -20,6 +20,7 @@ LONG_AND_DEEP = [
     (795, 853, 5.75, 6.25),
     (902, 1000, None, -200),
 ]
+TOO_DEEP_FOR_8_BITS = [(0, 250, -3, 3), (333, 1000, None, -80)]
 LOUD_HIGHPASS = [(0, 400, None, 20), (500, 1000, 59, 61)]
 NOTCH = [(0, 400, -1, 1), (500, 500, None, -50), (600, 1000, -1, 1)]
 LOOSE = [(0, 300, -1, 200), (600, 1000, None, -40)]
@@ -153,6 +154,7 @@ def check(bands, bits, max_taps=255, passes=True, unity=False):
     heading, numbers = coefficients.split("\n", 1)
     integers = [int(word) for word in numbers.split()]
     assert integers == integers[::-1] and len(integers) <= max_taps, run
+    assert any(integers), run
     assert all(-(2 ** (bits - 1)) <= integer < 2 ** (bits - 1) for integer in integers), run
     outcome = "PASS: the mask is met" if passes else "FAIL: the mask is not met"
     assert verdict == f"{outcome} by {len(integers)} taps of {bits} bits", run
@@ -175,6 +177,7 @@ def check(bands, bits, max_taps=255, passes=True, unity=False):
 check(LOWPASS, bits=12)
 check(LOWPASS, bits=16, max_taps=20, passes=False)
 check(LOWPASS, bits=5, max_taps=60, passes=False)
+check(TOO_DEEP_FOR_8_BITS, bits=8, passes=False)
 check(SHARP, bits=24)
 check(DEEP, bits=53)
 check(LONG_AND_DEEP, bits=53)
