@@ -25,6 +25,9 @@ pub fn fit(
 ) -> Design {
   claim is_true_verdict(result.verdict, mask, bits, max_length)
 
+  // A filter of nothing but zeros would tell the editor nothing.
+  claim any tap in result.verdict.filter.taps { tap != 0 }
+
   // From the length that fits before rounding, none is skipped, and it doesn't give up early.
   spec shortest = result.unrounded_length else max_length
   spec longest = if result.verdict.passes() { result.verdict.filter.taps.size } else { max_length }

@@ -440,3 +440,15 @@ test "where the word is too small for a stopband, that's the band that fails" {
   expect verdict.filter.taps.any(tap => tap != 0)
   expect verdict.bands.map(row => row.passes) == [true, false]
 }
+
+// With this much between its limits, even the unrounded design can be silence.
+fn lopsided_mask(seed: u64) -> Mask {
+  var rng = random.new(seed)
+  (gain, depth) = (199.0 * rng.float(), 200.0 * rng.float())
+  Mask(2.0, [stopband(0.0, 0.3, -depth), passband(0.6, 1.0, gain, gain + 1.0)])
+}
+
+test "no filter is all zeros" (seed: u64, bits: TinyBits, limit: LowLimit) {
+  mask = each(random_mask(seed), random_sloped_mask(seed), lopsided_mask(seed))
+  expect fit(mask, bits, limit, default_limit: low_default).verdict.filter.taps.any(tap => tap != 0)
+}
