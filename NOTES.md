@@ -18,6 +18,7 @@ None.
 12. Without `--unity`, every mask gets the answer that it got before there was that option, and no slower, except where rules 13 and up call for another.
 13. Every band that I write is judged, whether my lines end in a line feed, a carriage return or both.
 14. A mask that isn't refused never ends in a panic, whatever `--max-taps` is.
+15. No printed filter is all zeros.
 
 ## Other rules
 - Bands that share an edge overlap, so a passband and a stopband that meet at one frequency are refused.
@@ -39,6 +40,7 @@ None.
 - Odd and even lengths are both tried. Zeros at the filter's ends are dropped.
 - If a ceiling is over 6 dB above the mask's highest floor, each length is also designed with such ceilings lowered to that. With `--unity`, 0 dB counts as a floor. A sloping floor counts by its higher end, and a sloping ceiling is lowered only where it's over. The verdict is always on the mask as written.
 - On FAIL, the attempt within `--max-taps` that has the least ripple is printed, and standard error says which option to raise.
+- If that attempt is all zeros, a design of odd length is printed instead, with each tap rounded to the nearest integer. It's about half as long again, as far as `--max-taps` allows. If that's all zeros too, it's a single tap of 0 dB.
 - A printed margin is rounded down to 0.0001 dB.
 - Up to three tightest frequencies are listed for each band, each from a different ripple. Two dips with under 0.000001 dB of rise between them count as one.
 - A tightest frequency is printed to six digits of the sample rate, or in full if that would put it outside its band.

@@ -25,8 +25,9 @@ pub fn fit(
 ) -> Design {
   claim is_true_verdict(result.verdict, mask, bits, max_length)
 
-  // A filter of nothing but zeros would tell the editor nothing.
-  claim any tap in result.verdict.filter.taps { tap != 0 }
+  // A failure never shows only zeros. That they can't pass rests on the gain's formula, so tests
+  // cover it.
+  claim result.verdict.passes() or any tap in result.verdict.filter.taps { tap != 0 }
 
   // From the length that fits before rounding, none is skipped, and it doesn't give up early.
   spec shortest = result.unrounded_length else max_length
@@ -70,7 +71,8 @@ pub fn fit(
 
     // From the same start, this limit's search would only repeat those attempts.
     if usual.first == first_length(unrounded_length, max_length) {
-      return Design { verdict: judge_closest(mask, usual.closest, max_length), unrounded_length }
+      own = judge_closest(mask, bits, usual.closest, max_length)
+      return Design { verdict: own, unrounded_length }
     }
   }
 
@@ -87,6 +89,7 @@ data Search {
 fn search(mask: Mask, bits: Bits, unrounded_length: Length?, max_length: Length) -> Search {
   spec found = result.design.verdict
   claim is_true_verdict(found, mask, bits, max_length)
+  claim found.passes() or not found.filter.is_silent()
   claim result.design.unrounded_length == unrounded_length
   claim result.first == first_length(unrounded_length, max_length)
   claim every rounded in result.closest { is_as_asked(rounded.filter, mask, bits) }
@@ -125,7 +128,7 @@ fn search(mask: Mask, bits: Bits, unrounded_length: Length?, max_length: Length)
     }
   }
 
-  verdict = judge_closest(mask, closest, max_length)
+  verdict = judge_closest(mask, bits, closest, max_length)
   Search { design: Design { verdict, unrounded_length }, first, closest }
 }
 
@@ -134,16 +137,35 @@ fn first_length(unrounded_length: Length?, max_length: Length) -> Length {
 }
 
 // Judges the attempt that was the closest when the search had tried `max_length`.
-fn judge_closest(mask: Mask, closest: [Rounded], max_length: Length) -> Verdict {
-  claim every bits: Bits {
-    if every rounded in closest { is_as_asked(rounded.filter, mask, bits) } {
-      is_true_verdict(result, mask, bits, max_length)
-    }
+fn judge_closest(mask: Mask, bits: Bits, closest: [Rounded], max_length: Length) -> Verdict {
+  claim if every rounded in closest { is_as_asked(rounded.filter, mask, bits) } {
+    is_true_verdict(result, mask, bits, max_length)
   }
+
+  claim not result.filter.is_silent()
 
   best = closest.last_where(rounded => rounded.filter.taps.size <= max_length)
     else panic("the first length is always tried")
-  judge(mask, best.filter.without_end_zeros())
+  if not best.filter.is_silent() { return judge(mask, best.filter.without_end_zeros()) }
+
+  // Silence meets every stopband, so it blames the wrong bands. A design that's half as long again
+  // has room to spare, so rounding it shows which ones the word is too small for.
+  roomy_length = min(best.filter.taps.size * 3 / 2 + 1, max_length)
+  judge(mask, instead_of_silence(mask, bits, roomy_length).without_end_zeros())
+}
+
+// A design within this length, rounded with no search, since that could end in silence again.
+fn instead_of_silence(mask: Mask, bits: Bits, max_length: Length) -> Filter {
+  claim not result.is_silent() and not result.is_unity
+  claim result.bits == bits and result.taps.size <= max_length
+
+  // An even length has no gain at half the sample rate, which may be why it was silent.
+  length = if max_length % 2 == 0 { max_length - 1 } else { max_length }
+  ideal = remez.minimize_ripple(Corridor(mask.capped(), length))
+  rounded = rounding.plainly(ideal.free, length, bits)
+
+  // Beside a deep enough stopband the design is silence too, and a single tap has to do.
+  if rounded.is_silent() { Filter.mirrored([1], 1, bits, 0) } else { rounded }
 }
 
 spec fn is_true_verdict(verdict: Verdict, mask: Mask, bits: Bits, max_length: Length) -> Bool {

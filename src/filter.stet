@@ -80,6 +80,8 @@ pub fn Filter.gain(self, frequency: F64) -> F64 {
   20.0 * sum.abs().ldexp(-@shift).log10()
 }
 
+pub fn Filter.is_silent(self) -> Bool { @taps.all(tap => tap == 0) }
+
 // Zeros at the ends only add delay.
 pub fn Filter.without_end_zeros(self) -> Filter {
   claim result.bits == @bits and result.shift == @shift and result.taps.size <= @taps.size

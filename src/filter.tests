@@ -3,6 +3,9 @@ expect Filter.mirrored([7, 2, -8], 6, 4, 0).taps == [-8, 2, 7, 7, 2, -8]
 expect Filter.mirrored([0, 2, 0, 0], 7, 4, 0).without_end_zeros().taps == [2, 0, 2]
 expect Filter.mirrored([0], 2, 4, 0).without_end_zeros().taps == [0, 0]
 
+expect Filter.mirrored([0, 0], 3, 4, 0).is_silent()
+expect not Filter.mirrored([0, -1], 3, 4, 0).is_silent()
+
 expect fits_word(32767, 16) and fits_word(-32768, 16)
 expect not fits_word(32768, 16) and not fits_word(-32769, 16)
 

@@ -48,6 +48,14 @@ pub fn search(corridor: Corridor, ideal: [F64], bits: Bits) -> Rounded {
   Rounded { filter, ripple: walk.ripple }
 }
 
+// Each tap's nearest integer, with no search. `half` runs from the middle of the filter to its end.
+pub fn plainly(half: [F64], length: Size, bits: Bits) -> Filter {
+  claim result.bits == bits and result.taps.size == length and not result.is_unity
+
+  start = plain_start(half, bits)
+  Filter.mirrored(start.rounded, length, bits, start.shift)
+}
+
 // The free taps times 2^shift, and integers near them that fit the word.
 data Start { shift: Int, scaled: List<F64>, rounded: List<Int> }
 

@@ -49,6 +49,11 @@ test "silence meets a stopband, and misses a passband" {
   expect judge_band(passband(1.0, 1.0, -200.0, 0.0), 8.0, silence).margin == -F64.infinity()
 }
 
+test "silence misses any floor, at any length and scale" (band: Band, pairs: u8, shift: i8) {
+  silence = Filter.mirrored(List.filled(Int(pairs % 8) + 1, 0), 2 * Int(pairs % 8) + 1, 4, shift)
+  expect judge_band(band, F64.max_value(), silence).passes == (band.floor is none)
+}
+
 test "the tightest frequencies begin with the band's margin, and are in order" (half: [i8; 8]) {
   filter = Filter.mirrored(half.map(tap => Int(tap)), 15, 8, 7)
   result = judge_band(passband(0.0, 3.0, -20.0, 6.0), 8.0, filter)
