@@ -586,3 +586,92 @@ test "a FAIL prints its closest attempt however faint, if it isn't all zeros" wi
       """
   })
 }
+
+fn warning(gain: Str, frequency: Str, hold: Str) -> Text {
+  "maskfit: warning: the gain is {gain} dB at {frequency} Hz, where no band applies. "
+    + "The hold is {hold} dB.\n"
+}
+
+const narrow_tilt = "rate 48000\nband tilt 3500 4000 -6.1:-9.1 -5.9:-8.9\n"
+
+test "a pass that's over the hold keeps its report, and warns" with scenarios {
+  stdout = """
+    PASS: the mask is met by 4 taps of 6 bits
+
+    Margins (Hz, dB)
+    band  from    to     lowest    highest  margin
+    tilt  3500  4000  -6.1:-9.1  -5.9:-8.9  0.0118  ok
+
+    Tightest frequencies (Hz, dB)
+    band  frequency     gain    limit  margin
+    tilt     4000.0  -9.0882  -9.1000  0.0118
+    tilt     3761.2  -7.4795  -7.4674  0.0121
+    tilt     3500.0  -6.0760  -6.1000  0.0239
+
+    Coefficients (multiply each by 2^-4)
+    19  -11  -11  19
+
+    """
+
+  with_tool(() => {
+    expect run_command("- --bits 6 --max-taps 4", input: narrow_tilt)
+      == CommandResult { stdout, stderr: warning("9.8", "15171.9", "0.1") }
+  })
+}
+
+test "a pass with --unity warns too, even of half the sample rate" with scenarios {
+  stdout = """
+    PASS: the mask is met by 5 taps of 5 bits
+
+    Margins (Hz, dB)
+    band  from     to  lowest  highest  margin
+    tilt  7000  11500   -4:-1     -2:1  0.1498  ok
+
+    Tightest frequencies (Hz, dB)
+    band  frequency     gain    limit  margin
+    tilt    10036.6  -1.8257  -1.9756  0.1498
+    tilt     7000.0  -2.3628  -2.0000  0.3628
+
+    Coefficients (multiply each by 2^-3)
+    2  -4  12  -4  2
+
+    """
+
+  mask = "rate 48000\nband tilt 7000 11500 -4:-1 -2:1\n"
+  with_tool(() => {
+    expect run_command("- --unity --bits 5 --max-taps 5", input: mask)
+      == CommandResult { stdout, stderr: warning("9.5", "24000.0", "7.0") }
+  })
+}
+
+test "a pass at the default limit warns too" with scenarios {
+  mask = "rate 48000\nband pass 0 3000 -0.05 0.05\nband stop 11000 13000 none -80\n"
+  with_tool(() => {
+    result = run_command("- --unity --bits 6", input: mask)
+    expect result.exit_code == 0
+    expect result.stderr.starts_with("maskfit: warning: the gain is 6.8 dB at ")
+  })
+}
+
+test "a pass that keeps to the hold has no warning" with scenarios {
+  report = """
+    PASS: the mask is met by 10 taps of 6 bits
+
+    Margins (Hz, dB)
+    band  from    to     lowest    highest  margin
+    tilt  3500  4000  -6.1:-9.1  -5.9:-8.9  0.0042  ok
+
+    Tightest frequencies (Hz, dB)
+    band  frequency     gain    limit  margin
+    tilt     3778.8  -7.5771  -7.5729  0.0042
+    tilt     3500.0  -6.0825  -6.1000  0.0175
+    tilt     4000.0  -9.0452  -9.1000  0.0548
+
+    Coefficients (multiply each by 2^-6)
+    -9  23  7  6  5  5  6  7
+    23  -9
+
+    """
+
+  expect_pass(narrow_tilt, "--bits 6", report)
+}
