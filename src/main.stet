@@ -3,6 +3,7 @@ import io
 import ./corridor { Length }
 import ./design { Design }
 import ./filter { Bits }
+import ./hold
 import ./mask { Mask, Refusal }
 import ./mask_file { Unreadable }
 import ./report
@@ -54,6 +55,13 @@ fn main() -> u8 {
     (any report.describe returned text { io.printed() == text.bytes })
       and last design.fit returned found
       and found.verdict.passes() == (result == 0)
+  }
+
+  // A pass comes with a message just when it's over the hold.
+  claim if result == 0 {
+    any design.fit(mask, _, _, _) returned found {
+      hold.is_kept(mask, found.verdict.filter) == (complain never called)
+    }
   }
 
   // Input is refused before any design is tried, and never after.

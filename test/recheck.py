@@ -21,6 +21,9 @@ LONG_AND_DEEP = [
     (902, 1000, None, -200),
 ]
 TOO_DEEP_FOR_8_BITS = [(0, 250, -3, 3), (333, 1000, None, -80)]
+FAR_STOPBAND = [(0, 125, -0.05, 0.05), (1375 / 3, 1625 / 3, None, -80)]
+NARROW_TILT = [(146, 167, "-6.1:-9.1", "-5.9:-8.9")]
+WIDE_TILT = [(292, 479, "-4:-1", "-2:1")]
 LOUD_HIGHPASS = [(0, 400, None, 20), (500, 1000, 59, 61)]
 NOTCH = [(0, 400, -1, 1), (500, 500, None, -50), (600, 1000, -1, 1)]
 LOOSE = [(0, 300, -1, 200), (600, 1000, None, -40)]
@@ -71,6 +74,11 @@ def grid(band, steps):
     return [start + (end - start) * i / steps for i in range(steps + 1)]
 
 
+def even_grid(band, taps):
+    start, end, _, _ = band
+    return grid(band, max(1024, math.ceil((end - start) / RATE * 256 * len(taps))))
+
+
 def ratio_grid(band, steps):
     """The frequencies that a log slope adds between the band's edges."""
     start, end, *limits = band
@@ -91,12 +99,10 @@ def check_nearer_limit(band, frequency, gain, shown):
 
 def check_band(taps, band, row, tightest):
     """Holds a band's rows to their last printed place, on the grid that README.md describes."""
-    start, end, _, _ = band
     *limits, margin, outcome = row
     assert limits == [str(word).lower() for word in band], row
 
-    frequencies = grid(band, max(1024, math.ceil((end - start) / RATE * 256 * len(taps))))
-    frequencies = sorted(frequencies + ratio_grid(band, 1024))
+    frequencies = sorted(even_grid(band, taps) + ratio_grid(band, 1024))
     gains = [gain_range(taps, frequency) for frequency in frequencies]
     least, most = zip(*(margin_range(band, at, *gain) for at, gain in zip(frequencies, gains)))
     assert is_rounded_down(margin, min(least), min(most)), (row, min(least), min(most))
@@ -136,6 +142,28 @@ def check_between_points(taps, band, row):
     assert (outcome == "ok") == (found >= 0), (row, found)
 
 
+def check_warning(taps, bands, unity, stderr):
+    """Holds a pass to its one line about the hold, or to none, on a grid as dense as a band's."""
+    ceilings = [limit_at(band, band[3], edge) for band in bands for edge in band[:2]]
+    hold = max(ceilings + ([0] if unity else [])) + 6
+    edges = sorted({0, RATE / 2, *(edge for band in bands for edge in band[:2])})
+    readings = [
+        (decibels(amplitude(taps, frequency)), frequency)
+        for start, end in zip(edges, edges[1:])
+        if not any(band[0] <= start and end <= band[1] for band in bands)
+        for frequency in even_grid((start, end, None, None), taps)
+    ]
+    gain = max(readings, default=[-math.inf])[0]
+    if gain <= hold + 0.1:
+        assert stderr == "", stderr
+        return
+
+    # The program rounds a half upward.
+    frequency = min(at for other, at in readings if other > gain - 1e-10) + 1e-9
+    expected = f"the gain is {gain:.1f} dB at {frequency:.2f} Hz, where no band applies."
+    assert stderr == f"maskfit: warning: {expected} The hold is {hold:.1f} dB.\n", (stderr, expected)
+
+
 def rows_of(table):
     return [line.split() for line in table.splitlines()[2:]]
 
@@ -172,6 +200,10 @@ def check(bands, bits, max_taps=255, passes=True, unity=False):
     for band, (name, *row) in zip(bands, rows):
         check_band(taps, band, row, [reading[1:] for reading in readings if reading[0] == name])
         check_between_points(taps, band, row)
+    if passes:
+        check_warning(taps, bands, unity, run.stderr)
+    else:
+        assert "warning" not in run.stderr, run
 
 
 check(LOWPASS, bits=12)
@@ -198,3 +230,6 @@ check(NOTCH, bits=8, unity=True)
 check(PINK, bits=24, unity=True)
 check(LOUD_HIGHPASS, bits=16, unity=True)
 check(LOUD_HIGHPASS, bits=8, max_taps=40, passes=False, unity=True)
+check(FAR_STOPBAND, bits=6, unity=True)
+check(NARROW_TILT, bits=6, max_taps=4)
+check(WIDE_TILT, bits=5, max_taps=5, unity=True)

@@ -1,0 +1,46 @@
+// The gain where no band applies. The design holds it down, but a filter that meets the bands
+// passes even if rounding took it over.
+import ./filter { Filter }
+import ./frequencies { dense_grid }
+import ./mask { Band, Hertz, Mask }
+
+// Whether the gain stays within 0.1 dB of the hold. Its numbers are README.md's.
+pub spec fn is_kept(mask: Mask, filter: Filter) -> Bool {
+  every gap in gaps(mask) {
+    every frequency in dense_grid(gap, mask.rate, filter.taps.size) {
+      not filter.gain(frequency / mask.rate) > mask.top + 6.0 + 0.1
+    }
+  }
+}
+
+// The stretches that no band covers, in rising order. Each includes its edges, which may be a
+// band's.
+fn gaps(mask: Mask) -> List<Band> {
+  // Half a rate is always over 0, but the prover can't follow the smallest ones.
+  claim if mask.rate / 2.0 > 0.0 { covers_up_to(mask.rate / 2.0, mask.bands, result) }
+
+  var found = List<Band>(), reached: Hertz = 0.0
+  for band in mask.bands.sorted_by(band => band.from) {
+    invariant reached == 0.0 or covers_up_to(reached, mask.bands, found)
+
+    if reached < band.from { found.push(gap_between(reached, band.from)) }
+    if reached < band.to { reached = band.to }
+  }
+
+  if reached < mask.rate / 2.0 { found.push(gap_between(reached, mask.rate / 2.0)) }
+  found
+}
+
+spec fn covers_up_to(end: F64, bands: [Band], gaps_found: [Band]) -> Bool {
+  every frequency: F64 {
+    if 0.0 <= frequency <= end {
+      (any band in bands { band.covers(frequency) })
+        or any gap in gaps_found { gap.covers(frequency) }
+    }
+  }
+}
+
+// Only its edges matter.
+fn gap_between(from: Hertz, to: Hertz) -> Band {
+  Band { name: "gap", from, to, floor: none, ceiling: :flat(200.0) }
+}
