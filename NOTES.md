@@ -19,6 +19,7 @@ None.
 13. Every band that I write is judged, whether my lines end in a line feed, a carriage return or both.
 14. A mask that isn't refused never ends in a panic, whatever `--max-taps` is.
 15. No printed filter is all zeros.
+16. A PASS is never more than 0.1 dB over the hold without saying so.
 
 ## Other rules
 - Bands that share an edge overlap, so a passband and a stopband that meet at one frequency are refused.
@@ -30,7 +31,7 @@ None.
 - `A:A` and `A:A:log` are refused wherever another slope would be. Elsewhere they're the flat limit `A`, so they add no `limit` column and no frequencies to the grid.
 - All passbands have one polarity, though opposite ones could shorten a notch filter. With `--unity`, 0 Hz has that polarity too.
 - The verdict is on the grid alone, so a null between its points doesn't fail a band.
-- Where no band applies, the gain isn't judged, and the design still holds it to 6 dB above the mask's highest limit. A slope counts by its higher end, and with `--unity`, 0 dB counts as a limit.
+- The warning takes the hold as exactly 6 dB above the mask's highest limit, though the design allows twice the amplitude, which is 6.02 dB. Each stretch between bands has the even grid that a band of its width would. Gains within 1e-10 dB of each other tie.
 - A mask beyond double precision is tried, not refused. Its verdict is true of the computed gain, but the advice on FAIL can be wrong.
 - Where rule 7 doesn't apply, a run goes by its own attempts, up to `--max-taps`. So it can pass with a shorter filter than the default's, or fail with another filter.
 - A limit that nothing fits fails quickly only if the run can show that no real coefficients meet the bands. If just the hold of 6 dB keeps it from fitting, or the mask is beyond double precision, it can take as long as the default's.

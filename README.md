@@ -107,12 +107,16 @@ Above 255 taps there's no such promise. If the word is too small, every length i
 
 ### Where no band applies
 
-The gain there isn't judged, but the design holds it to 6 dB above the mask's highest limit, counting a slope's higher end, and with `--unity`, 0 dB. That can double the taps. At 24 bits this mask takes 83 without its last line, and 36 with it, since one band over all frequencies lifts the hold to its own ceiling:
+The gain there doesn't decide the verdict, but the design holds it to 6 dB above the mask's highest limit, counting a slope's higher end, and with `--unity`, 0 dB. That can double the taps. At 24 bits this mask takes 83 without its last line, and 36 with it, since one band over all frequencies lifts the hold to its own ceiling:
 
     rate 2
     band pass 0.3   0.32  -1    1
     band stop 0.34  0.36  none  -40
     band all  0     1     none  60
+
+Rounding can take a filter over the hold, and it still passes if it meets the bands. If it's more than 0.1 dB over, one line on standard error gives the highest such gain, on a grid as dense as a band's, and the lower frequency on a tie. The report and the exit code are those of any pass, and a FAIL gets no warning.
+
+    maskfit: warning: the gain is 9.5 dB at 24000.0 Hz, where no band applies. The hold is 7.0 dB.
 
 ### The least ripple
 

@@ -4,12 +4,44 @@ import ./filter { Filter }
 import ./frequencies { dense_grid }
 import ./mask { Band, Hertz, Mask }
 
-// Whether the gain stays within 0.1 dB of the hold. Its numbers are README.md's.
+const headroom = 6.0  // the decibels from the mask's highest limit up to the hold
+const slack = 0.1     // the decibels by which a gain may be over it
+
+// Peaks that are equal can be computed this many decibels apart.
+const rounding_noise = 1e-10
+
+// A gain that's too far over the hold, in the gap between two frequencies.
+pub data Overshoot { gain: F64, frequency: F64, from: Hertz, to: Hertz }
+
+pub fn level(mask: Mask) -> F64 { mask.top + headroom }
+
+// The highest one, at the lowest frequency on a tie.
+pub fn worst_overshoot(mask: Mask, filter: Filter) -> Overshoot? {
+  claim (result is none) == is_kept(mask, filter)
+
+  all = gaps(mask).flat_map(gap => overshoots_in(gap, mask, filter))
+  highest = try all.max_by(over => over.gain)
+  all.first_where(over => over.gain >= highest.gain - rounding_noise) else highest
+}
+
+fn overshoots_in(gap: Band, mask: Mask, filter: Filter) -> List<Overshoot> {
+  claim result.is_empty() == is_kept_in(gap, mask, filter)
+
+  readings = dense_grid(gap, mask.rate, filter.taps.size).map(frequency => {
+    Overshoot { gain: filter.gain(frequency / mask.rate), frequency, from: gap.from, to: gap.to }
+  })
+
+  readings.filter(reading => reading.gain > level(mask) + slack)
+}
+
 pub spec fn is_kept(mask: Mask, filter: Filter) -> Bool {
-  every gap in gaps(mask) {
-    every frequency in dense_grid(gap, mask.rate, filter.taps.size) {
-      not filter.gain(frequency / mask.rate) > mask.top + 6.0 + 0.1
-    }
+  every gap in gaps(mask) { is_kept_in(gap, mask, filter) }
+}
+
+// Whether the gain stays within 0.1 dB of the hold. Its numbers are README.md's.
+spec fn is_kept_in(gap: Band, mask: Mask, filter: Filter) -> Bool {
+  every frequency in dense_grid(gap, mask.rate, filter.taps.size) {
+    not filter.gain(frequency / mask.rate) > mask.top + 6.0 + 0.1
   }
 }
 

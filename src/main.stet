@@ -84,7 +84,14 @@ fn main() -> u8 {
     return exit_output_lost
   }
 
-  if found.verdict.passes() { return 0 }
+  if found.verdict.passes() {
+    if hold.worst_overshoot(mask, found.verdict.filter) is some(over) {
+      complain(report.warning(over, mask))
+    }
+
+    return 0
+  }
+
   complain("found no fit up to length {options.max_taps}. {advice(found)}")
   exit_not_met
 }

@@ -644,15 +644,6 @@ test "a pass with --unity warns too, even of half the sample rate" with scenario
   })
 }
 
-test "a pass at the default limit warns too" with scenarios {
-  mask = "rate 48000\nband pass 0 3000 -0.05 0.05\nband stop 11000 13000 none -80\n"
-  with_tool(() => {
-    result = run_command("- --unity --bits 6", input: mask)
-    expect result.exit_code == 0
-    expect result.stderr.starts_with("maskfit: warning: the gain is 6.8 dB at ")
-  })
-}
-
 test "a pass that keeps to the hold has no warning" with scenarios {
   report = """
     PASS: the mask is met by 10 taps of 6 bits

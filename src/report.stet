@@ -1,7 +1,8 @@
 // What the editor reads: the verdict, the margins and the coefficients.
 import unicode
 import ./filter { Filter }
-import ./mask { Band, Rate, frequency_text }
+import ./hold { Overshoot }
+import ./mask { Band, Mask, Rate, frequency_text }
 import ./verdict { BandVerdict, Reading, Verdict }
 
 pub fn describe(verdict: Verdict, rate: Rate) -> Text {
@@ -17,6 +18,12 @@ pub fn describe(verdict: Verdict, rate: Rate) -> Text {
     Coefficients (multiply each by 2^{-filter.shift})
     {coefficient_table(filter)}
     """
+}
+
+pub fn warning(over: Overshoot, mask: Mask) -> Text {
+  place = frequency_text(over.frequency, over.from, over.to, mask.rate)
+  "warning: the gain is {over.gain.to_fixed(1)} dB at {place} Hz, where no band applies. "
+    + "The hold is {hold.level(mask).to_fixed(1)} dB."
 }
 
 fn margin_table(results: [BandVerdict]) -> Text {

@@ -21,9 +21,9 @@ LONG_AND_DEEP = [
     (902, 1000, None, -200),
 ]
 TOO_DEEP_FOR_8_BITS = [(0, 250, -3, 3), (333, 1000, None, -80)]
-FAR_STOPBAND = [(0, 125, -0.05, 0.05), (1375 / 3, 1625 / 3, None, -80)]
-NARROW_TILT = [(146, 167, "-6.1:-9.1", "-5.9:-8.9")]
-WIDE_TILT = [(292, 479, "-4:-1", "-2:1")]
+FAR_STOPBAND = [(0, 125, -0.05, 0.05), (11000 / 24, 13000 / 24, None, -80)]
+NARROW_TILT = [(3500 / 24, 4000 / 24, "-6.1:-9.1", "-5.9:-8.9")]
+WIDE_TILT = [(7000 / 24, 11500 / 24, "-4:-1", "-2:1")]
 LOUD_HIGHPASS = [(0, 400, None, 20), (500, 1000, 59, 61)]
 NOTCH = [(0, 400, -1, 1), (500, 500, None, -50), (600, 1000, -1, 1)]
 LOOSE = [(0, 300, -1, 200), (600, 1000, None, -40)]
