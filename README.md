@@ -103,7 +103,7 @@ To keep the promise, a lower limit makes the default's search too, and can take 
 
 A fit of 150 taps takes under a second, and one of 1,000 about a minute. If the word is too small, trying every length up to 255 takes about ten seconds. A mask with a ceiling over 6 dB above all its floors is designed twice at each length, which can double the time.
 
-Above 255 taps there's no such promise. If the word is too small, every length is still tried, and each doubling of `--max-taps` takes about 16 times as long: a minute or more at 512, and a quarter of an hour or more at 1,000.
+Above 255 taps there's no such promise. If the word is too small, every length is still tried, and each doubling of `--max-taps` takes about 16 times as long: half a minute or more at 512, and many minutes at 1,000. Memory grows with the square of the length, and a design of 2,000 taps needs a gigabyte or more.
 
 ### Where no band applies
 
@@ -130,10 +130,11 @@ The filter, whether it passes or fails:
 
 - It's exactly symmetric and no longer than `--max-taps`, and every coefficient fits `--bits`.
 - With `--unity`, its coefficients add up to exactly one at its scale. So its gain at 0 Hz is taken as 0 dB, and not computed.
+- If it fails, it isn't all zeros. That zeros never pass is only tested.
 
 The verdict:
 
-- The filter passes just when its gain is within every band's limits, at every frequency of that band's grid. Nothing is proved of the gain between those frequencies, or of the 6 dB hold where no band applies.
+- The filter passes just when its gain is within every band's limits, at every frequency of that band's grid. Nothing is proved of the gain between those frequencies.
 - Each band has a row, in order. The row is ok just when the filter meets that band, and its margin is the band's worst on the grid.
 - Each band lists one to three tightest frequencies. They're on the grid, with the gain and margin there. The first is the band's worst, unless its margin is NaN.
 - A slope is exactly its two numbers at its band's edges, and never goes beyond them.
@@ -156,6 +157,7 @@ The command:
 
 - It designs for the mask and options that it read, and reports that design. No design is tried for a refused mask.
 - Apart from `--help`, it exits with 0 only for a pass, with 1 only for a failure, and with 2 just when no design was tried.
+- A pass comes with a message just when its gain is more than 0.1 dB over the hold, somewhere on the grid of a gap. The gaps take in every frequency that no band does. That the hold starts from the highest limit, that the gaps take in nothing else, and what the message says are only tested.
 
 ## What's only tested
 
@@ -167,5 +169,9 @@ The command:
 - That a lower limit gives the default's pass, and otherwise what its own search finds, on random flat and sloped masks in short words, with `--unity` too, and on a few extreme ones. Ruling out a fit assumes that the gain keeps one sign in all bands that have a floor, and with `--unity` at 0 Hz, as the design does.
 - That the search for integers is never worse than plain rounding, without `--unity`.
 - That masks get the answers that they got before `--unity`, on the fixed reports in the tests.
+- That no run panics, on sharp masks of up to 2,000 taps, and on random sharp and extreme ones.
+- That too small a word fails in about 20 seconds at most, on a few fixed masks and on random ones in words of 2 to 8 bits.
 - That the filter is short. At 24 bits it has exactly the least possible length on random Dolph-Chebyshev masks. At 12 bits or more, a random mask that's drawn around a known filter is met by one that's no longer, even after its limits are loosened, or with slopes across its transitions. With `--unity`, the same is tested on Dolph-Chebyshev masks and around known lowpass filters. In shorter words only fixed masks are tested. On other masks a known filter can be missed, even at 16 bits.
-- Reading the mask, choosing the second and third tightest frequencies, and printing. test/recheck.py judges the printed integers again by a separate calculation, and holds every printed margin, gain, limit and frequency to its last place.
+- Reading the mask, with any mix of line ends, choosing the second and third tightest frequencies, and printing. test/recheck.py judges the printed integers again by a separate calculation, and holds every printed margin, gain, limit and frequency to its last place. It works out each warning too.
+
+The scripts in slow/ have the longest of these tests, and `stet test` doesn't run them. After `stet build`, run each as `PROGRAM=tmp/main slow/NAME.py`.

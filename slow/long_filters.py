@@ -1,7 +1,7 @@
 #!/usr/bin/env python3
 """Runs the built program on two masks that need over 1,500 taps.
 
-Run it as `PROGRAM=tmp/main slow/long_filters.py`. It takes a few minutes."""
+Run it as `PROGRAM=tmp/main slow/long_filters.py`. It takes about a minute."""
 import os
 import subprocess
 

@@ -1,7 +1,7 @@
 #!/usr/bin/env python3
 """Runs the built program on random masks that are sharp or extreme. Each has to get a report.
 
-Run it as `PROGRAM=tmp/main slow/never_panics.py`. It takes several minutes."""
+Run it as `PROGRAM=tmp/main slow/never_panics.py`. It takes a minute or two."""
 import os
 import random
 import subprocess
