@@ -8,41 +8,29 @@ None.
 2. Every published coefficient is an integer that fits the word size that I chose.
 3. PASS means that the published integers meet every band at every frequency of the dense grid, and FAIL means that they don't.
 4. A band's margin is its worst on that grid. The report never shows more room than there is.
-5. A mask whose bands contradict each other is refused before any design is tried, and bands that agree are never called contradictory. Limits that meet anywhere, even between grid frequencies, are refused, and limits that keep 1e-9 dB of room everywhere never are.
-6. The unrounded design has the least worst ripple that its length allows, or uses under 0.1% of the mask's room, whether its limits are flat or slope. This holds up to 255 taps if the mask's limits are under 160 dB apart, and below 200 taps if they're up to 180 dB apart, as long as no band's own limits are within 1e-8 dB of each other. With `--unity`, it's the least among filters that add up to one, 0 dB counts as a limit, and it has to be 1e-14 dB or more from a band's limits at 0 Hz.
-7. Setting `--max-taps` to the length of the filter that the default limit passed with, or anything from there to 255, gives that filter again, whether the mask's limits are flat or slope. This outranks a quick FAIL, and covers only a filter that the default limit passes with.
+5. A mask whose bands contradict each other is refused before any design is tried, and bands that agree are never called contradictory. They contradict if a lowest gain touches or crosses a highest gain anywhere: in one band, on an edge that two bands share, or between grid frequencies. Two flat limits agree if they have any room at all. Where either slopes, 1e-9 dB of room everywhere is enough, and under 5e-10 dB counts as none.
+6. The unrounded design has the least worst ripple that its length allows, or uses under 0.1% of the mask's room, within the bounds that README.md gives under "The least ripple". With `--unity`, it's the least among filters that add up to one.
+7. Setting `--max-taps` to the length of the filter that the default limit passed with, or anything from there to 255, gives that filter again. This outranks a quick FAIL, and covers only a filter that the default limit passes with.
 8. No printed filter, passing or failing, is longer than `--max-taps`.
 9. A slope is exactly my two numbers at its band's edges, and never goes beyond them in between.
-10. A mask with only flat limits gets the answer that it got before there were slopes, and no slower, except where rules 13 and up call for another.
-11. With `--unity`, the coefficients of every printed filter, passing or failing, add up to exactly one at the printed scale.
-12. Without `--unity`, every mask gets the answer that it got before there was that option, and no slower, except where rules 13 and up call for another.
-13. Every band that I write is judged, whether my lines end in a line feed, a carriage return or both.
-14. A mask that isn't refused never ends in a panic, whatever `--max-taps` is.
-15. No printed filter is all zeros.
-16. A PASS is never more than 0.1 dB over the hold without saying so.
+10. With `--unity`, the coefficients of every printed filter, passing or failing, add up to exactly one at the printed scale.
+11. Every band that I write is judged, whether my lines end in a line feed, a carriage return or both.
+12. A mask that isn't refused never ends in a panic, whatever `--max-taps` is.
+13. No printed filter is all zeros.
+14. A PASS is never more than 0.1 dB over the hold without saying so.
 
 ## Other rules
-- Bands that share an edge overlap, so a passband and a stopband that meet at one frequency are refused.
-- A lowest gain that equals a highest gain is refused. So a mask can't ask for exactly 0 dB at 0 Hz, only for a narrow range around it. That's what `--unity` is for.
-- `--unity` refuses a band that covers 0 Hz unless 0 dB is strictly between its limits there, by however little. Every other refusal comes first.
-- Where either limit slopes, room of under 5e-10 dB counts as none. Limits are compared at the frequencies that double precision can hold, which could only hide a clash below 1e-315 Hz.
-- If several pairs of limits clash, the refusal names the first band in the file whose lowest gain does, and the first band that it clashes with. Where a slope clashes equally all along, it names one end of the overlap.
-- The frequency in a refusal for a slope is printed like a tightest frequency, and in full if rounding would put it outside either band. The two limits are those at the frequency before it's rounded.
-- `A:A` and `A:A:log` are refused wherever another slope would be. Elsewhere they're the flat limit `A`, so they add no `limit` column and no frequencies to the grid.
+- A sample rate is at least 1e-300 Hz. Like the 53-bit word and the range of a limit, this comes from double precision. Limits are compared at the frequencies that it can hold, which could only hide a clash below 1e-315 Hz.
+- If several pairs of limits clash, the refusal names the first band in the file whose lowest gain does, and the first band that it clashes with. Where a slope clashes equally all along, it names one end of the overlap. Every other refusal comes before that of `--unity`.
 - All passbands have one polarity, though opposite ones could shorten a notch filter. With `--unity`, 0 Hz has that polarity too.
-- The verdict is on the grid alone, so a null between its points doesn't fail a band.
-- The warning takes the hold as exactly 6 dB above the mask's highest limit, though the design allows twice the amplitude, which is 6.02 dB. Each stretch between bands has the even grid that a band of its width would. Gains within 1e-10 dB of each other tie.
-- A mask beyond double precision is tried, not refused. Its verdict is true of the computed gain, but the advice on FAIL can be wrong.
-- Where rule 7 doesn't apply, a run goes by its own attempts, up to `--max-taps`. So it can pass with a shorter filter than the default's, or fail with another filter.
-- A limit that nothing fits fails quickly only if the run can show that no real coefficients meet the bands. If just the hold of 6 dB keeps it from fitting, or the mask is beyond double precision, it can take as long as the default's.
-- A limit is from -200 to 200 dB, and a sample rate is at least 1e-300 Hz. Like the 53-bit word, these come from double precision.
-- The scale is the finest power of two at which the rounded design fits the word. With `--unity` it's never coarser than 2^0, or 2^-1 at an even length, since no integers would add up to one. So a mask with more gain than the word can hold at that scale fails, and the advice is to raise `--bits`.
 - A length counts as fitting before rounding only if the crests between the design's own points fit too. They may take a tenth of the room that's left for rounding.
 - Odd and even lengths are both tried. Zeros at the filter's ends are dropped.
 - If a ceiling is over 6 dB above the mask's highest floor, each length is also designed with such ceilings lowered to that. With `--unity`, 0 dB counts as a floor. A sloping floor counts by its higher end, and a sloping ceiling is lowered only where it's over. The verdict is always on the mask as written.
-- On FAIL, the attempt within `--max-taps` that has the least ripple is printed, and standard error says which option to raise.
-- If that attempt is all zeros, a design of odd length is printed instead, with each tap rounded to the nearest integer. It's about half as long again, as far as `--max-taps` allows. If that's all zeros too, it's a single tap of 0 dB.
+- The scale is the finest power of two at which the rounded design fits the word. With `--unity` it's never coarser than 2^0, or 2^-1 at an even length, since no integers would add up to one. So a mask with more gain than the word can hold at that scale fails, and the advice is to raise `--bits`.
+- Where rule 7 doesn't apply, a run goes by its own attempts, up to `--max-taps`. So it can pass with a shorter filter than the default's, or fail with another filter.
+- On FAIL, the attempt within `--max-taps` that has the least ripple is printed. If that's all zeros, a design of odd length is printed instead, with each tap rounded to the nearest integer. It's about half as long again, as far as `--max-taps` allows. If that's all zeros too, it's a single tap of 0 dB.
+- The warning takes the hold as exactly 6 dB above the mask's highest limit, though the design allows twice the amplitude, which is 6.02 dB. Each stretch between bands has the even grid that a band of its width would. Gains within 1e-10 dB of each other tie.
 - A printed margin is rounded down to 0.0001 dB.
 - Up to three tightest frequencies are listed for each band, each from a different ripple. Two dips with under 0.000001 dB of rise between them count as one.
-- A tightest frequency is printed to six digits of the sample rate, or in full if that would put it outside its band.
+- A tightest frequency, and the one in a warning or in a refusal for a slope, is printed to six digits of the sample rate. It's printed in full if rounding would put it outside its band, its gap or the two bands' overlap. A refusal's two limits are those at the frequency before it's rounded.
 - The gain at an exact null prints as -Infinity, or as rounding noise some 300 dB below the passband.

@@ -12,7 +12,7 @@ Shows that a frequency mask can be met, by finding a short symmetric FIR filter 
     band pass  0      8000   -0.1    0.1
     band stop  12000  24000  none    -60
 
-Bands include their edges, and may overlap, as in masks/voice.mask. A name is one word, and `#` starts a comment. A line feed, a carriage return, or the two in that order each end one line and any comment on it, and nothing else does.
+A limit is from -200 to 200 dB. Bands include their edges, and may overlap, as in masks/voice.mask. A name is one word, and `#` starts a comment. A line feed, a carriage return, or the two in that order each end one line and any comment on it, and nothing else does.
 
     $ tmp/main masks/lowpass.mask --bits 12
     PASS: the mask is met by 34 taps of 12 bits
@@ -99,7 +99,7 @@ The next three sections hold for slopes and for `--unity` too.
 
 If a run at the default limit passes with N taps, the same mask and word size pass at every `--max-taps` from N to 255, with the same report. The promise stops at 255: a higher limit can give another filter, and one that's only found under a higher limit may not be found at its own length. It says nothing of a limit under N, or of a mask that the default fails. The integer search isn't exhaustive, so a shorter filter may exist, and FAIL doesn't show that the mask is impossible.
 
-To keep the promise, a lower limit makes the default's search too, and can take as long. It skips that if it can show that no real coefficients within the limit meet the bands.
+To keep the promise, a lower limit makes the default's search too, and can take as long. It skips that if it can show that no real coefficients within the limit meet the bands. It can't show that if only the hold keeps the mask from fitting, and may not if the mask is beyond double precision.
 
 A fit of 150 taps takes under a second, and one of 1,000 about a minute. If the word is too small, trying every length up to 255 takes about ten seconds. A mask with a ceiling over 6 dB above all its floors is designed twice at each length, which can double the time.
 
