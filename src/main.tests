@@ -666,3 +666,205 @@ test "a pass that keeps to the hold has no warning" with scenarios {
 
   expect_pass(narrow_tilt, "--bits 6", report)
 }
+
+test "with no options, the word has 16 bits" with scenarios {
+  mask = "rate 48000\nband pass 0 8000 -0.1 0.1\nband stop 12000 24000 none -60\n"
+  report = """
+    PASS: the mask is met by 33 taps of 16 bits
+
+    Margins (Hz, dB)
+    band   from     to  lowest  highest  margin
+    pass      0   8000    -0.1      0.1  0.0011  ok
+    stop  12000  24000    none      -60  0.1009  ok
+
+    Tightest frequencies (Hz, dB)
+    band  frequency      gain  margin
+    pass     4801.1    0.0988  0.0011
+    pass     3227.3   -0.0987  0.0012
+    pass     7477.3    0.0979  0.0020
+    stop    15505.7  -60.1010  0.1009
+    stop    19664.8  -60.1052  0.1051
+    stop    12312.5  -60.1180  0.1179
+
+    Coefficients (multiply each by 2^-16)
+       32   -138  -392   -305    326    771    76  -1218
+    -1086   1129  2645    202  -4387  -4045  5764  19790
+    26480  19790  5764  -4045  -4387    202  2645   1129
+    -1086  -1218    76    771    326   -305  -392   -138
+       32
+
+    """
+
+  expect_pass(mask, "", report)
+}
+
+test "a loose ceiling on a passband is lowered for the design, and judged as written"
+    with scenarios {
+  mask = "rate 48000\nband pass 0 7200 -1 200\nband stop 14400 24000 none -40\n"
+  report = """
+    PASS: the mask is met by 9 taps of 16 bits
+
+    Margins (Hz, dB)
+    band   from     to  lowest  highest  margin
+    pass      0   7200      -1      200  0.4379  ok
+    stop  14400  24000    none      -40  0.9482  ok
+
+    Tightest frequencies (Hz, dB)
+    band  frequency      gain  margin
+    pass     7200.0   -0.5621  0.4379
+    stop    15928.1  -40.9483  0.9482
+    stop    19575.0  -40.9516  0.9515
+    stop    14400.0  -40.9518  0.9518
+
+    Coefficients (multiply each by 2^-15)
+    -596  427  5777  13835  17869  13835  5777  427
+    -596
+
+    """
+
+  expect_pass(mask, "", report)
+}
+
+test "a band over all frequencies lifts the hold" with scenarios {
+  mask = "rate 2\nband pass 0.3 0.32 -1 1\nband stop 0.34 0.36 none -40\nband all 0 1 none 60\n"
+  report = """
+    PASS: the mask is met by 36 taps of 24 bits
+
+    Margins (Hz, dB)
+    band  from    to  lowest  highest  margin
+    pass   0.3  0.32      -1        1  0.0689  ok
+    stop  0.34  0.36    none      -40  0.6767  ok
+    all      0     1    none       60  0.6964  ok
+
+    Tightest frequencies (Hz, dB)
+    band  frequency      gain  margin
+    pass    0.31207    0.9310  0.0689
+    pass    0.30086   -0.9140  0.0860
+    pass    0.32000   -0.9128  0.0871
+    stop    0.34383  -40.6768  0.6767
+    stop    0.35912  -40.6925  0.6924
+    stop    0.34000  -40.6987  0.6987
+    all     0.73090   59.3035  0.6964
+    all     0.66992   59.3027  0.6972
+    all     0.85113   59.3020  0.6979
+
+    Coefficients (multiply each by 2^-15)
+    -5244693   6232099  -7051505  -2404421  2503840  1205570  -241590  2252619
+     5186535   4503327   1574738    169617   859034  1184134   113680  -436350
+     1088420   3166621   3166621   1088420  -436350   113680  1184134   859034
+      169617   1574738   4503327   5186535  2252619  -241590  1205570  2503840
+    -2404421  -7051505   6232099  -5244693
+
+    """
+
+  expect_pass(mask, "--bits 24", report)
+}
+
+test "with --unity, a filter that fails adds up to one too" with scenarios {
+  mask = "rate 48000\nband pass 0 8000 -0.1 0.1\nband stop 12000 24000 none -60\n"
+  stdout = """
+    FAIL: the mask is not met by 20 taps of 12 bits
+
+    Margins (Hz, dB)
+    band   from     to  lowest  highest    margin
+    pass      0   8000    -0.1      0.1   -0.5197  FAIL
+    stop  12000  24000    none      -60  -15.5443  FAIL
+
+    Tightest frequencies (Hz, dB)
+    band  frequency      gain    margin
+    pass     8000.0   -0.6196   -0.5197
+    pass     3898.4   -0.5791   -0.4792
+    pass     6687.5    0.5512   -0.4512
+    stop    14184.4  -44.4558  -15.5443
+    stop    18309.4  -44.7126  -15.2875
+    stop    12628.1  -44.7401  -15.2600
+
+    Coefficients (multiply each by 2^-12)
+    -43   -47    41  158  113  -147  -324   -8
+    796  1509  1509  796   -8  -324  -147  113
+    158    41   -47  -43
+
+    """
+
+  stderr = "maskfit: found no fit up to length 20. "
+    + "None fits before rounding either, so raise --max-taps.\n"
+  with_tool(() => {
+    expect run_command("- --unity --bits 12 --max-taps 20", input: mask)
+      == CommandResult { exit_code: 1, stdout, stderr }
+  })
+}
+
+test "a FAIL prints a plainly rounded design in place of zeros" with scenarios {
+  mask = "rate 48000\nband pass 0 6000 -3 3\nband stop 8000 24000 none -80\n"
+  stdout = """
+    FAIL: the mask is not met by 25 taps of 8 bits
+
+    Margins (Hz, dB)
+    band  from     to  lowest  highest    margin
+    pass     0   6000      -3        3   -9.6456  FAIL
+    stop  8000  24000    none      -80  -41.6932  FAIL
+
+    Tightest frequencies (Hz, dB)
+    band  frequency      gain    margin
+    pass     6000.0  -12.6455   -9.6456
+    pass        0.0  -11.5146   -8.5147
+    pass     2976.6    5.4448   -2.4448
+    stop    11126.5  -38.3068  -41.6932
+    stop    15872.5  -42.0821  -37.9179
+    stop    20783.5  -44.4297  -35.5703
+
+    Coefficients (multiply each by 2^-8)
+    -1   -4   -9  -16  -24  -30  -29  -20
+    -2   22   46   65   72   65   46   22
+    -2  -20  -29  -30  -24  -16   -9   -4
+    -1
+
+    """
+
+  stderr = "maskfit: found no fit up to length 30. "
+    + "None fits before rounding either, so raise --max-taps.\n"
+  with_tool(() => {
+    expect run_command("- --bits 8 --max-taps 30", input: mask)
+      == CommandResult { exit_code: 1, stdout, stderr }
+  })
+}
+
+test "the hold follows the highest limit below 0 dB too" with scenarios {
+  mask = "rate 48000\nband tilt 2500 4500 -12.5:-15.5 -11.5:-14.5\n"
+  stdout = """
+    PASS: the mask is met by 3 taps of 5 bits
+
+    Margins (Hz, dB)
+    band  from    to       lowest      highest  margin
+    tilt  2500  4500  -12.5:-15.5  -11.5:-14.5  0.0741  ok
+
+    Tightest frequencies (Hz, dB)
+    band  frequency      gain     limit  margin
+    tilt     4351.6  -14.3515  -14.2773  0.0741
+    tilt     2500.0  -12.3687  -12.5000  0.1312
+
+    Coefficients (multiply each by 2^-6)
+    15  -13  15
+
+    """
+
+  with_tool(() => {
+    expect run_command("- --bits 5 --max-taps 3", input: mask)
+      == CommandResult { stdout, stderr: warning("-3.5", "24000.0", "-5.5") }
+  })
+}
+
+test "a passband and a stopband that share an edge are refused at that frequency" with scenarios {
+  expect_refusal(
+    "band pass 0 8000 -1 1\nband stop 8000 24000 none -40\n",
+    "the mask leaves no room at 8000 Hz: band pass needs at least -1 dB, "
+      + "and band stop allows at most -40 dB",
+  )
+}
+
+test "a band that only ends above half the sample rate is refused" with scenarios {
+  mask = "rate 44100\nband pass 0 8000 -0.1 0.1\nband stop 12000 24000 none -60\n"
+  with_tool(() => {
+    expect run_command("-", input: mask) == refused("band stop ends above half the sample rate")
+  })
+}
