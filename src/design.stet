@@ -1,6 +1,7 @@
 // Lengthens the filter until its integers fit the mask.
 import ./corridor { Corridor, Length }
-import ./filter { Bits, Filter }
+import ./filter { Bits }
+import ./last_resort { is_as_asked }
 import ./mask { Mask }
 import ./remez { Ideal }
 import ./rounding { Rounded }
@@ -15,8 +16,8 @@ pub data Design {
 pub const default_max_length: Length = 255
 
 // Returns the filter that the default limit passes with, if it's within `max_length`. Otherwise
-// it's the first filter that passes, or else the one with the least ripple. Tests may lower the
-// default, to save time.
+// it's the first filter that passes, or else the last resort. Tests may lower the default, to save
+// time.
 pub fn fit(
   mask: Mask,
   bits: Bits,
@@ -71,7 +72,7 @@ pub fn fit(
 
     // From the same start, this limit's search would only repeat those attempts.
     if usual.first == first_length(unrounded_length, max_length) {
-      own = judge_closest(mask, bits, usual.closest, max_length)
+      own = judge(mask, last_resort.choose(mask, bits, usual.closest, max_length))
       return Design { verdict: own, unrounded_length }
     }
   }
@@ -85,7 +86,7 @@ data Search {
   closest: List<Rounded>,  // each attempt that had less ripple than all before it
 }
 
-// Finds the first filter that passes, or else the one with the least ripple.
+// Tries each length in turn, and gives the first filter that passes, or else the last resort.
 fn search(mask: Mask, bits: Bits, unrounded_length: Length?, max_length: Length) -> Search {
   spec found = result.design.verdict
   claim is_true_verdict(found, mask, bits, max_length)
@@ -128,7 +129,7 @@ fn search(mask: Mask, bits: Bits, unrounded_length: Length?, max_length: Length)
     }
   }
 
-  verdict = judge_closest(mask, bits, closest, max_length)
+  verdict = judge(mask, last_resort.choose(mask, bits, closest, max_length))
   Search { design: Design { verdict, unrounded_length }, first, closest }
 }
 
@@ -136,47 +137,11 @@ fn first_length(unrounded_length: Length?, max_length: Length) -> Length {
   unrounded_length else max(max_length - 1, 1)
 }
 
-// Judges the attempt that was the closest when the search had tried `max_length`.
-fn judge_closest(mask: Mask, bits: Bits, closest: [Rounded], max_length: Length) -> Verdict {
-  claim if every rounded in closest { is_as_asked(rounded.filter, mask, bits) } {
-    is_true_verdict(result, mask, bits, max_length)
-  }
-
-  claim not result.filter.is_silent()
-
-  best = closest.last_where(rounded => rounded.filter.taps.size <= max_length)
-    else panic("the first length is always tried")
-  if not best.filter.is_silent() { return judge(mask, best.filter.without_end_zeros()) }
-
-  // Silence meets every stopband, so it blames the wrong bands. A design that's half as long again
-  // has room to spare, so rounding it shows which ones the word is too small for.
-  roomy_length = min(best.filter.taps.size * 3 / 2 + 1, max_length)
-  judge(mask, instead_of_silence(mask, bits, roomy_length).without_end_zeros())
-}
-
-// A design within this length, rounded with no search, since that could end in silence again.
-fn instead_of_silence(mask: Mask, bits: Bits, max_length: Length) -> Filter {
-  claim not result.is_silent() and not result.is_unity
-  claim result.bits == bits and result.taps.size <= max_length
-
-  // An even length has no gain at half the sample rate, which may be why it was silent.
-  length = if max_length % 2 == 0 { max_length - 1 } else { max_length }
-  ideal = remez.minimize_ripple(Corridor(mask.capped(), length))
-  rounded = rounding.plainly(ideal.free, length, bits)
-
-  // Beside a deep enough stopband the design is silence too, and a single tap has to do.
-  if rounded.is_silent() { Filter.mirrored([1], 1, bits, 0) } else { rounded }
-}
-
 spec fn is_true_verdict(verdict: Verdict, mask: Mask, bits: Bits, max_length: Length) -> Bool {
   is_as_asked(verdict.filter, mask, bits)
     and verdict.filter.taps.size <= max_length
     and verdict.passes() == (every band in mask.bands { meets(verdict.filter, band, mask.rate) })
     and has_true_rows(verdict, mask)
-}
-
-spec fn is_as_asked(filter: Filter, mask: Mask, bits: Bits) -> Bool {
-  filter.bits == bits and filter.is_unity == mask.is_unity
 }
 
 spec fn was_tried(length: Int) -> Bool {

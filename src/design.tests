@@ -1,5 +1,6 @@
 import math { pi, tau }
 import random
+import ./filter { Filter }
 import ./limit { Limit, Scale }
 import ./mask { Band }
 import ./samples {
