@@ -59,25 +59,50 @@ pub fn fit(
     }
   }
 
-  var surveys = aims_for(mask).map(aim => Survey(aim.mask))
-  unrounded_length = shortest_in_any(edit surveys, max_length)
+  var surveys = Surveys(mask)
+  unrounded_length = surveys.shortest_fit(max_length)
+  if max_length >= default_limit or surveys.rule_out(max_length, unrounded_length) {
+    return search(mask, bits, unrounded_length, max_length).design
+  }
 
-  // A longer attempt can come within the limit when its ends round to zero. And where the search
-  // starts depends on its limit, so even a pass has to wait for the default's answer.
-  if max_length < default_limit
-      and (unrounded_length is not none or not surveys[0].rules_out(max_length)) {
-    usual = search(mask, bits, shortest_in_any(edit surveys, default_limit), default_limit)
-    verdict = usual.design.verdict
-    if verdict.passes() and verdict.filter.taps.size <= max_length { return usual.design }
+  // The default's pass may be within this limit, since a longer attempt's ends can round to zero.
+  // And where a search starts depends on its limit, so even a pass has to wait for that answer.
+  usual = search(mask, bits, surveys.shortest_fit(default_limit), default_limit)
+  if usual.design.passes_within(max_length) { return usual.design }
 
-    // From the same start, this limit's search would only repeat those attempts.
-    if usual.first == first_length(unrounded_length, max_length) {
-      own = judge(mask, last_resort.choose(mask, bits, usual.closest, max_length))
-      return Design { verdict: own, unrounded_length }
-    }
+  // From the same start, this limit's search would only repeat those attempts.
+  if usual.first == first_length(unrounded_length, max_length) {
+    filter = last_resort.choose(mask, bits, usual.closest, max_length)
+    return Design { verdict: judge(mask, filter), unrounded_length }
   }
 
   search(mask, bits, unrounded_length, max_length).design
+}
+
+fn Design.passes_within(self, max_length: Length) -> Bool {
+  @verdict.passes() and @verdict.filter.taps.size <= max_length
+}
+
+// What fits before rounding, for each mask that the search designs for.
+type Surveys { as_written: Survey, capped: Survey? }
+
+fn Surveys.new(mask: Mask) -> Surveys {
+  Surveys { as_written: Survey(mask), capped: capped_variant(mask).map(capped => Survey(capped)) }
+}
+
+fn Surveys.shortest_fit(edit self, max_length: Length) -> Length? {
+  claim if result is some(length) { length <= max_length }
+
+  as_written = @as_written.shortest_fit(max_length)
+  edit survey = @capped else return as_written
+  capped = survey.shortest_fit(max_length) else return as_written
+  min(as_written else capped, capped)
+}
+
+// Whether no real coefficients within the limit can meet the bands, given the shortest fit that was
+// found. Only the mask as it's written can show that, since the capped one is stricter.
+fn Surveys.rule_out(edit self, max_length: Length, shortest_fit: Length?) -> Bool {
+  shortest_fit is none and @as_written.rules_out(max_length)
 }
 
 data Search {
@@ -162,12 +187,16 @@ spec fn has_tried_in_vain(mask: Mask, from: Int, until: Int) -> Bool {
 // A mask to design for, and the latest design for it at an even length and at an odd one.
 data Aim { mask: Mask, latest_by_parity: [Ideal?; 2] = [none, none] }
 
-// The first is the mask as it's written. Under a ceiling far above every floor, the least ripple
-// can take so much gain that the word has no bits left for the tight bands. So each length is also
-// tried with such ceilings lowered.
 fn aims_for(mask: Mask) -> List<Aim> {
+  capped = capped_variant(mask) else return [Aim { mask }]
+  [Aim { mask }, Aim { mask: capped }]
+}
+
+// Under a ceiling far above every floor, the least ripple can take so much gain that the word has
+// no bits left for the tight bands. So each length is also tried with any such ceilings lowered.
+fn capped_variant(mask: Mask) -> Mask? {
   capped = mask.capped()
-  if capped == mask { [Aim { mask }] } else { [Aim { mask }, Aim { mask: capped }] }
+  if capped == mask { none } else { capped }
 }
 
 // Designs and rounds one length. Rounding is slow, so it's skipped if it can neither fit nor be the
@@ -197,15 +226,4 @@ fn next_ideal(edit corridor: Corridor, two_shorter: Ideal?) -> Ideal {
   }
 
   remez.minimize_true_ripple(edit corridor)
-}
-
-fn shortest_in_any(edit surveys: [Survey], max_length: Length) -> Length? {
-  claim if result is some(length) { length <= max_length }
-
-  var lengths = List<Length>()
-  for edit survey in surveys {
-    if survey.shortest_fit(max_length) is some(length) { lengths.push(length) }
-  }
-
-  lengths.min()
 }
