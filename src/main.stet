@@ -72,7 +72,7 @@ fn main() -> u8 {
     complain(match e {
       io.Error(error) => "{error}"
       Unreadable(problem) => problem.message()
-      Refusal(refusal) => refusal.message()
+      Refusal(refusal) => report.refusal_message(refusal)
     })
 
     return exit_refused

@@ -37,7 +37,7 @@ spec fn is_on(limit: Limit, band: Band, frequency: F64, gain: F64) -> Bool {
 pub fn Band.has_slope(self) -> Bool { @ceiling is :sloped(_) or @floor is some(:sloped(_)) }
 pub fn Band.has_log_slope(self) -> Bool { @ceiling.is_log() or (@floor?.is_log() else false) }
 
-fn Band.overlap(self, other: Band) -> (Hertz, Hertz) {
+pub fn Band.overlap(self, other: Band) -> (Hertz, Hertz) {
   (max(@from, other.from), min(@to, other.to))
 }
 
@@ -156,40 +156,6 @@ pub type Refusal =
   | sloped_contradiction(needs: Band, forbids: Band, worst: F64, rate: Rate)
   | no_floor
   | no_room_for_unity(Band)
-
-pub fn Refusal.message(self) -> Text {
-  match self {
-    :above_half_rate(band) => "band {band.name} ends above half the sample rate"
-    :no_floor => "no band has a lowest gain, so silence would meet this mask"
-    :no_room_for_unity(band) =>
-      "--unity needs room around 0 dB at 0 Hz, and band {band.name} leaves none"
-    :contradiction(needs, forbids) => {
-      floor = needs.floor else panic("only a floor can contradict a ceiling")
-      (from, to) = needs.overlap(forbids)
-      place = if from == to { "at {from} Hz" } else { "from {from} to {to} Hz" }
-      no_room(place, needs, "{floor}", forbids, "{forbids.ceiling}")
-    }
-    :sloped_contradiction(needs, forbids, worst, rate) => {
-      floor = needs.floor_at(worst) else panic("only a floor can contradict a ceiling")
-      (from, to) = needs.overlap(forbids)
-      place = "at {frequency_text(worst, from, to, rate)} Hz"
-      no_room(place, needs, floor.to_fixed(4), forbids, forbids.ceiling_at(worst).to_fixed(4))
-    }
-  }
-}
-
-fn no_room(place: Str, needs: Band, floor: Str, forbids: Band, ceiling: Str) -> Text {
-  "the mask leaves no room {place}: band {needs.name} needs at least {floor} dB, "
-    + "and band {forbids.name} allows at most {ceiling} dB"
-}
-
-// To six digits of the rate, or in full where that would leave the range or lose those digits.
-pub fn frequency_text(frequency: F64, from: Hertz, to: Hertz, rate: Rate) -> Text {
-  rounded = frequency.to_fixed((6.0 - rate.log10()).to_int_clamped(0, 100))
-  shown = rounded.to_float() else panic("a frequency prints as a number")
-  if from <= shown <= to and (shown - frequency).abs() <= 1e-5 * rate { return rounded }
-  "{frequency}"
-}
 
 pub fn Mask.new(rate: Rate, take bands: List<Band>) -> Mask {
   claim if succeeds {

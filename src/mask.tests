@@ -1,5 +1,5 @@
 import random
-import ./samples { line, log_line, passband, shaped, stopband }
+import ./samples { line, log_line, passband, refusal_of, shaped, stopband }
 
 const pass = passband(0.0, 20.0, -1.0, 1.0)
 
@@ -50,11 +50,6 @@ test "a mask is accepted just when each frequency has a gain inside all of its b
   }
 }
 
-fn refusal_of(rate: Rate, bands: [Band]) -> Refusal? {
-  _ = Mask(rate, bands) catch refusal { return refusal }
-  none
-}
-
 test "a slope is compared frequency by frequency, and not by its ends" {
   bands: List<Band> = [
     shaped(0.0, 40.0, line(-1.0, -41.0), line(1.0, -39.0)),
@@ -72,16 +67,6 @@ test "limits that agree at both ends are refused if they bend toward each other 
   bent_together = shaped(1000.0, 16000.0, log_line(-20.0, 0.0), line(-15.0, 1.0))
   expect refusal_of(48000.0, [bent_together]) is some(:sloped_contradiction(_, _, worst, _))
     and worst.is_near(6762.633, 1e-3)
-}
-
-test "a clash is printed inside the overlap, with both limits there" {
-  bands: List<Band> = [
-    passband(0.0, 9000.06, -10.0, 1.0),
-    shaped(8000.0, 12000.0, none, line(0.0, -40.0)),
-  ]
-  expect refusal_of(48000.0, bands)?.message()
-    == "the mask leaves no room at 9000.06 Hz: band pass needs at least -10.0000 dB, "
-      + "and band shaped allows at most -10.0006 dB"
 }
 
 test "flat limits need only a hair of room, even beside a slope" {

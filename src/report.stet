@@ -1,8 +1,8 @@
-// What the editor reads: the verdict, the margins and the coefficients.
+// What the editor reads: the verdict, the margins and the coefficients, or why a mask is refused.
 import unicode
 import ./filter { Filter }
 import ./hold { Overshoot }
-import ./mask { Band, Mask, Rate, frequency_text }
+import ./mask { Band, Hertz, Mask, Rate, Refusal }
 import ./verdict { BandVerdict, Reading, Verdict }
 
 pub fn describe(verdict: Verdict, rate: Rate) -> Text {
@@ -24,6 +24,32 @@ pub fn warning(over: Overshoot, mask: Mask) -> Text {
   place = frequency_text(over.frequency, over.from, over.to, mask.rate)
   "warning: the gain is {over.gain.to_fixed(1)} dB at {place} Hz, where no band applies. "
     + "The hold is {hold.level(mask).to_fixed(1)} dB."
+}
+
+pub fn refusal_message(refusal: Refusal) -> Text {
+  match refusal {
+    :above_half_rate(band) => "band {band.name} ends above half the sample rate"
+    :no_floor => "no band has a lowest gain, so silence would meet this mask"
+    :no_room_for_unity(band) =>
+      "--unity needs room around 0 dB at 0 Hz, and band {band.name} leaves none"
+    :contradiction(needs, forbids) => {
+      floor = needs.floor else panic("only a floor can contradict a ceiling")
+      (from, to) = needs.overlap(forbids)
+      place = if from == to { "at {from} Hz" } else { "from {from} to {to} Hz" }
+      no_room(place, needs, "{floor}", forbids, "{forbids.ceiling}")
+    }
+    :sloped_contradiction(needs, forbids, worst, rate) => {
+      floor = needs.floor_at(worst) else panic("only a floor can contradict a ceiling")
+      (from, to) = needs.overlap(forbids)
+      place = "at {frequency_text(worst, from, to, rate)} Hz"
+      no_room(place, needs, floor.to_fixed(4), forbids, forbids.ceiling_at(worst).to_fixed(4))
+    }
+  }
+}
+
+fn no_room(place: Str, needs: Band, floor: Str, forbids: Band, ceiling: Str) -> Text {
+  "the mask leaves no room {place}: band {needs.name} needs at least {floor} dB, "
+    + "and band {forbids.name} allows at most {ceiling} dB"
 }
 
 fn margin_table(results: [BandVerdict]) -> Text {
@@ -73,6 +99,14 @@ fn nearer_limit(band: Band, reading: Reading) -> F64 {
   ceiling = band.ceiling_at(reading.frequency)
   floor = band.floor_at(reading.frequency) else return ceiling
   if reading.gain - floor < ceiling - reading.gain { floor } else { ceiling }
+}
+
+// To six digits of the rate, or in full where that would leave the range or lose those digits.
+fn frequency_text(frequency: F64, from: Hertz, to: Hertz, rate: Rate) -> Text {
+  rounded = frequency.to_fixed((6.0 - rate.log10()).to_int_clamped(0, 100))
+  shown = rounded.to_float() else panic("a frequency prints as a number")
+  if from <= shown <= to and (shown - frequency).abs() <= 1e-5 * rate { return rounded }
+  "{frequency}"
 }
 
 // It's rounded down, so that it doesn't overstate the room, and the smallest miss shows as one.

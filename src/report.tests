@@ -1,5 +1,4 @@
-import ./mask { Mask }
-import ./samples { line, passband, shaped, stopband }
+import ./samples { line, passband, refusal_of, shaped, stopband }
 
 expect margin_text(0.12349) == "0.1234"
 expect margin_text(-1e-15) == "-0.0001"
@@ -63,4 +62,15 @@ test "at any rate, a tightest frequency is printed inside its band, and near its
     shown = text.to_float() else panic("a frequency prints as a number")
     expect from <= shown <= to and (shown - result.tightest[i].frequency).abs() <= 1e-5 * rate
   }
+}
+
+test "a clash is printed inside the overlap, with both limits there" {
+  bands: List<Band> = [
+    passband(0.0, 9000.06, -10.0, 1.0),
+    shaped(8000.0, 12000.0, none, line(0.0, -40.0)),
+  ]
+
+  expect refusal_of(48000.0, bands).map(refusal => refusal_message(refusal))
+    == "the mask leaves no room at 9000.06 Hz: band pass needs at least -10.0000 dB, "
+      + "and band shaped allows at most -10.0006 dB"
 }

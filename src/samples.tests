@@ -1,7 +1,7 @@
 // Bands and masks that the tests of several modules share.
 import random
 import ./limit { Decibels, Limit, Scale }
-import ./mask { Band, Hertz, Mask }
+import ./mask { Band, Hertz, Mask, Rate, Refusal }
 
 pub fn passband(from: Hertz, to: Hertz, floor: Decibels, ceiling: Decibels) -> Band {
   Band { name: "pass", from, to, floor: :flat(floor), ceiling: :flat(ceiling) }
@@ -17,6 +17,11 @@ pub fn shaped(from: Hertz, to: Hertz, floor: Limit?, ceiling: Limit) -> Band {
 
 pub fn line(start: Decibels, end: Decibels) -> Limit { Limit.between(start, end, :linear) }
 pub fn log_line(start: Decibels, end: Decibels) -> Limit { Limit.between(start, end, :log) }
+
+pub fn refusal_of(rate: Rate, bands: [Band]) -> Refusal? {
+  _ = Mask(rate, bands) catch refusal { return refusal }
+  none
+}
 
 pub fn lowpass() -> Mask {
   Mask(48000.0, [passband(0.0, 8000.0, -0.1, 0.1), stopband(12000.0, 24000.0, -60.0)])
