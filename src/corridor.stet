@@ -3,10 +3,11 @@
 // An amplitude is a gain with a sign, as a ratio. Ripple is measured in units of the room that the
 // mask leaves, so that in any band 0 is on target and 1 is on a limit.
 import math { pi, tau }
+import ./band { Band, Hertz }
 import ./filter { middle_count }
 import ./frequencies { ratio_grid }
 import ./linear { add_scaled }
-import ./mask { Band, Hertz, Mask }
+import ./mask { Mask }
 
 const steps_per_tap = 32  // from 0 to half the sample rate
 const min_steps_between_edges = 64

@@ -1,8 +1,8 @@
 import math { pi, tau }
 import random
+import ./band { Band }
 import ./filter { Filter }
 import ./limit { Limit, Scale }
-import ./mask { Band }
 import ./samples {
   line, log_line, lowpass, passband, random_mask, random_sloped_mask, random_unity_mask, shaped,
   staircase, stopband,

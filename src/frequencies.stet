@@ -1,5 +1,5 @@
 // The frequencies at which a band is judged.
-import ./mask { Band, Hertz, Rate }
+import ./band { Band, Hertz, Rate }
 
 const steps_per_tap = 128  // from 0 to half the sample rate
 const min_steps_per_band = 1024

@@ -1,8 +1,9 @@
 // The gain where no band applies. The design holds it down, but a filter that meets the bands
 // passes even if rounding took it over.
+import ./band { Band, Hertz }
 import ./filter { Filter }
 import ./frequencies { dense_grid }
-import ./mask { Band, Hertz, Mask }
+import ./mask { Mask }
 
 const headroom = 6.0  // the decibels from the mask's highest limit up to the hold
 const slack = 0.1     // the decibels by which a gain may be over it

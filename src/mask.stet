@@ -1,109 +1,7 @@
 // A mask: the highest and lowest gain that a filter may have in each frequency band.
-import ./limit { Decibels, Limit, Scale, Slope }
-
-pub type Hertz = F64 where 0.0 <= it <= F64.max_value()
-pub type Rate = Hertz where it >= 1e-300  // Double precision can't halve a much smaller one.
-
-// A band includes both of its edges. A stopband has no floor.
-pub data Band { name: Text, from: Hertz, to: Hertz, floor: Limit?, ceiling: Limit }
-  where from <= to and ceiling.can_span(from, to) and (floor?.can_span(from, to) else true)
-
-pub fn Band.covers(self, frequency: F64) -> Bool { @from <= frequency <= @to }
-
-pub fn Band.floor_at(self, frequency: F64) -> Decibels? {
-  claim (result is none) == (@floor is none)
-  claim if @floor is some(floor) and result is some(gain) { is_on(floor, self, frequency, gain) }
-
-  (try @floor).at(frequency, @from, @to)
-}
-
-pub fn Band.ceiling_at(self, frequency: F64) -> Decibels {
-  claim is_on(@ceiling, self, frequency, result)
-
-  @ceiling.at(frequency, @from, @to)
-}
-
-// A slope is exactly its two numbers at the band's edges, and never goes beyond them.
-spec fn is_on(limit: Limit, band: Band, frequency: F64, gain: F64) -> Bool {
-  opaque
-  match limit {
-    :flat(level) => gain == level
-    :sloped(Slope { start, end, .. }) => (start <= gain <= end or end <= gain <= start)
-      and (frequency != band.from or gain == start)
-      and (frequency != band.to or gain == end)
-  }
-}
-
-pub fn Band.has_slope(self) -> Bool { @ceiling is :sloped(_) or @floor is some(:sloped(_)) }
-pub fn Band.has_log_slope(self) -> Bool { @ceiling.is_log() or (@floor?.is_log() else false) }
-
-pub fn Band.overlap(self, other: Band) -> (Hertz, Hertz) {
-  (max(@from, other.from), min(@to, other.to))
-}
-
-// Rounding moves a slope by far less than this, so it can neither hide that two limits meet nor
-// use up 1e-9 dB of room.
-const least_sloped_room = 5e-10
-
-// If this band needs as much gain as the other allows, or more, the frequency where that's worst.
-// It's inline because it's asked of every pair of bands, and few of them overlap.
-inline fn Band.clash_with(self, other: Band) -> F64? {
-  claim if result is none { leave_room(self, other) and leave_room_at_ends(self, other) }
-  claim if surely_agree(self, other) { result is none }
-
-  if @from > other.to or other.from > @to { return none }
-  floor = try @floor
-  if floor is :flat(needed) and other.ceiling is :flat(allowed) {
-    return if needed >= allowed { max(@from, other.from) } else { none }
-  }
-
-  @sloped_clash_with(other)
-}
-
-fn Band.sloped_clash_with(self, other: Band) -> F64? {
-  require @from <= other.to, other.from <= @to
-
-  claim if result is some(worst) {
-    @covers(worst) and other.covers(worst) and @room_under(other, worst) < 1e-9
-  } else {
-    leave_room_at_ends(self, other)
-  }
-
-  // The room between two limits is least at an end, or else where they run parallel.
-  (from, to) = @overlap(other)
-  var worst: F64 = if @room_under(other, to) < @room_under(other, from) { to } else { from }
-  if @parallel_to(other) is some(frequency) and from < frequency < to {
-    if @room_under(other, frequency) < @room_under(other, worst) { worst = frequency }
-  }
-
-  if @room_under(other, worst) < least_sloped_room { worst } else { none }
-}
-
-// The decibels from this band's floor up to the other's ceiling.
-fn Band.room_under(self, other: Band, frequency: F64) -> F64 {
-  claim not result.is_nan()
-  claim if result > 0.0 { leave_room_at(self, other, frequency) }
-
-  other.ceiling_at(frequency) - (@floor_at(frequency) else -F64.infinity())
-}
-
-// The one frequency at which this band's floor is as steep as the other's ceiling, if only one of
-// them is a log slope. It may be outside both bands.
-fn Band.parallel_to(self, other: Band) -> F64? {
-  :sloped(floor) = try @floor else return none
-  :sloped(ceiling) = other.ceiling else return none
-  if floor.scale == ceiling.scale { return none }
-
-  ((straight, straight_band), (curved, curved_band)) = if floor.scale == :linear {
-    ((floor, self), (ceiling, other))
-  } else {
-    ((ceiling, other), (floor, self))
-  }
-
-  // In this order, nothing overflows unless the answer is far outside the bands.
-  log_width = Scale.log.distance(curved_band.from, curved_band.to)
-  (straight_band.to - straight_band.from) * (curved.rise() / straight.rise() / log_width)
-}
+import ./band { Band, Rate }
+import ./clash { leave_room, leave_room_at_ends, surely_agree }
+import ./limit { Decibels }
 
 pub type Mask {
   pub readonly rate: Rate,
@@ -120,35 +18,6 @@ pub type Mask {
   claim every band in @bands {
     if band.floor is some(floor) { floor.higher_end() < @top }
   }
-
-// It says nothing of a slope.
-spec fn leave_room(a: Band, b: Band) -> Bool {
-  every frequency: F64 {
-    if a.covers(frequency) and b.covers(frequency) and a.floor is some(:flat(floor)) {
-      if b.ceiling is :flat(ceiling) { floor < ceiling }
-    }
-  }
-}
-
-spec fn leave_room_at_ends(a: Band, b: Band) -> Bool {
-  leave_room_at(a, b, max(a.from, b.from)) and leave_room_at(a, b, min(a.to, b.to))
-}
-
-spec fn leave_room_at(a: Band, b: Band, frequency: F64) -> Bool {
-  if a.covers(frequency) and b.covers(frequency) and a.floor_at(frequency) is some(floor) {
-    floor < b.ceiling_at(frequency)
-  }
-}
-
-// Flat limits need any room at all, and others 1e-9 dB, at each frequency that they share.
-spec fn surely_agree(a: Band, b: Band) -> Bool {
-  if a.floor is some(:flat(_)) and b.ceiling is :flat(_) { return leave_room(a, b) }
-  every frequency: F64 {
-    if a.covers(frequency) and b.covers(frequency) and a.floor_at(frequency) is some(floor) {
-      b.ceiling_at(frequency) - floor >= 1e-9
-    }
-  }
-}
 
 pub type Refusal =
   | above_half_rate(Band)
@@ -173,18 +42,32 @@ pub fn Mask.new(rate: Rate, take bands: List<Band>) -> Mask {
 
   for band in bands {
     if band.to > rate / 2.0 { fail Refusal.above_half_rate(band) }
-    other = bands.first_where(rival => band.clash_with(rival) is not none) else continue
-    worst = band.clash_with(other) else panic("these bands clash")
-    if band.floor is some(:flat(_)) and other.ceiling is :flat(_) {
-      fail Refusal.contradiction(band, other)
-    }
-
-    fail Refusal.sloped_contradiction(band, other, worst, rate)
+    if first_contradiction(band, bands, rate) is some(refusal) { fail refusal }
   }
 
   if bands.all(band => band.floor is none) { fail Refusal.no_floor }
   top = bands.map(band => band.ceiling.higher_end()).max() else panic("a mask has a band")
   Mask { rate, bands, top }
+}
+
+// Names the first of the bands whose ceiling this band's floor reaches.
+fn first_contradiction(needs: Band, bands: [Band], rate: Rate) -> Refusal? {
+  claim if result is none {
+    every other in bands {
+      leave_room(needs, other) and leave_room_at_ends(needs, other)
+    }
+  }
+
+  claim if every other in bands { surely_agree(needs, other) } { result is none }
+
+  for other in bands {
+    match clash.between(needs, other) else continue {
+      :flat => return :contradiction(needs, other)
+      :sloped(worst) => return :sloped_contradiction(needs, other, worst, rate)
+    }
+  }
+
+  none
 }
 
 // The same mask, for a filter that passes a steady level unchanged.
@@ -194,7 +77,7 @@ pub fn Mask.with_unity(self) -> Mask {
     result.is_unity and result.rate == @rate and identical(result.bands, @bands)
   }
 
-  if @bands.first_where(band => not band.has_room_for_unity()) is some(band) {
+  if @bands.first_where(band => not has_room_for_unity(band)) is some(band) {
     fail Refusal.no_room_for_unity(band)
   }
 
@@ -207,10 +90,10 @@ spec fn allows_unity(band: Band) -> Bool {
   }
 }
 
-fn Band.has_room_for_unity(self) -> Bool {
-  claim result == allows_unity(self)
+fn has_room_for_unity(band: Band) -> Bool {
+  claim result == allows_unity(band)
 
-  @from > 0.0 or (@floor?.start() else -F64.infinity()) < 0.0 < @ceiling.start()
+  band.from > 0.0 or (band.floor?.start() else -F64.infinity()) < 0.0 < band.ceiling.start()
 }
 
 pub fn Mask.has_slope(self) -> Bool { @bands.any(band => band.has_slope()) }

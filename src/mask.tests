@@ -1,4 +1,5 @@
 import random
+import ./limit { Limit, Scale }
 import ./samples { line, log_line, passband, refusal_of, shaped, stopband }
 
 const pass = passband(0.0, 20.0, -1.0, 1.0)

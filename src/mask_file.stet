@@ -1,6 +1,7 @@
 // Reads the text in which an editor writes a mask. README.md shows the format.
+import ./band { Band, Hertz, Rate }
 import ./limit { Decibels, Limit, Scale }
-import ./mask { Band, Hertz, Mask, Rate }
+import ./mask { Mask }
 
 pub table Mistake | message: Str {
   unknown_line    | "expected `rate HZ` or `band NAME FROM TO LOWEST HIGHEST`"

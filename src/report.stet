@@ -1,8 +1,9 @@
 // What the editor reads: the verdict, the margins and the coefficients, or why a mask is refused.
 import unicode
+import ./band { Band, Hertz, Rate }
 import ./filter { Filter }
 import ./hold { Overshoot }
-import ./mask { Band, Hertz, Mask, Rate, Refusal }
+import ./mask { Mask, Refusal }
 import ./verdict { BandVerdict, Reading, Verdict }
 
 pub fn describe(verdict: Verdict, rate: Rate) -> Text {

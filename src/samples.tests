@@ -1,7 +1,8 @@
 // Bands and masks that the tests of several modules share.
 import random
+import ./band { Band, Hertz, Rate }
 import ./limit { Decibels, Limit, Scale }
-import ./mask { Band, Hertz, Mask, Rate, Refusal }
+import ./mask { Mask, Refusal }
 
 pub fn passband(from: Hertz, to: Hertz, floor: Decibels, ceiling: Decibels) -> Band {
   Band { name: "pass", from, to, floor: :flat(floor), ceiling: :flat(ceiling) }

@@ -1,8 +1,9 @@
 // Judges the published integers against the mask's own bands. It shares nothing with the design,
 // so a mistake there can cost taps but can't earn a pass.
+import ./band { Band, Rate }
 import ./filter { Filter }
 import ./frequencies { dense_grid }
-import ./mask { Band, Mask, Rate }
+import ./mask { Mask }
 
 const tightest_per_band = 3
 
