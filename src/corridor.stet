@@ -3,18 +3,15 @@
 // An amplitude is a gain with a sign, as a ratio. Ripple is measured in units of the room that the
 // mask leaves, so that in any band 0 is on target and 1 is on a limit.
 import math { pi, tau }
+import ./aim { Aim }
 import ./band { Band, Hertz }
 import ./filter { middle_count }
 import ./frequencies { ratio_grid }
+import ./limit { amplitude_of }
 import ./linear { add_scaled }
-import ./mask { Mask }
 
 const steps_per_tap = 32  // from 0 to half the sample rate
 const min_steps_between_edges = 64
-
-// Where no band applies, a free design could swing high enough to use up the word size and spoil
-// the arithmetic. So it's held to this multiple of the mask's highest ceiling.
-const gap_headroom = 2.0
 
 // Limits that differ in decibels can round to one amplitude. This keeps some room between them.
 const floor_slack = 1.0 - 1e-14
@@ -61,14 +58,14 @@ pub type Corridor {
   pub readonly points: List<Point>,
   pub readonly waves: List<List<F64>>,
   pub readonly base: List<F64>,  // the amplitude at each point when every free tap is 0
-  mask: Mask,
+  aim: Aim,
   added: List<F64>,  // the frequencies of points beyond the usual ones
 }
 
-pub fn Corridor.new(mask: Mask, length: Length, added: [F64] = []) -> Corridor {
-  claim result.length == length and result.is_unity() == mask.is_unity
+pub fn Corridor.new(aim: Aim, length: Length, added: [F64] = []) -> Corridor {
+  claim result.length == length and result.is_unity() == aim.mask.is_unity
 
-  points = grid(mask, length, added)
+  points = grid(aim, length, added)
   var waves = List.filled_by((length + 1) / 2, pair => {
     distance = F64(pair) + if length % 2 == 0 { 0.5 } else { 0.0 }
     tap_count = if distance == 0.0 { 1.0 } else { 2.0 }
@@ -76,16 +73,16 @@ pub fn Corridor.new(mask: Mask, length: Length, added: [F64] = []) -> Corridor {
   })
 
   var base = List.filled(points.size, 0.0)
-  if mask.is_unity {
+  if aim.mask.is_unity {
     // What a pair of taps adds to the sum, the middle gives up.
     add_scaled(edit base, 1.0 / F64(middle_count(length)), waves.remove(0))
     for edit wave in waves { add_scaled(edit wave, -2.0, base) }
   }
 
-  Corridor { length, points, waves, base, mask, added }
+  Corridor { length, points, waves, base, aim, added }
 }
 
-pub fn Corridor.is_unity(self) -> Bool { @mask.is_unity }
+pub fn Corridor.is_unity(self) -> Bool { @aim.mask.is_unity }
 
 // All the taps from the middle outward, given the free ones.
 pub fn Corridor.half_of(self, free: [F64]) -> List<F64> {
@@ -93,11 +90,12 @@ pub fn Corridor.half_of(self, free: [F64]) -> List<F64> {
   [(1.0 - 2.0 * free.sum()) / F64(middle_count(@length))] + free
 }
 
-pub fn Corridor.at_length(self, length: Length) -> Corridor { Corridor(@mask, length, @added) }
+pub fn Corridor.at_length(self, length: Length) -> Corridor { Corridor(@aim, length, @added) }
 
 // Whether a band applies at this point. Elsewhere its limits are only the design's own.
 pub fn Corridor.is_in_band(self, point: Point) -> Bool {
-  @mask.bands.any(band => band.from / @mask.rate <= point.frequency <= band.to / @mask.rate)
+  mask = @aim.mask
+  mask.bands.any(band => band.from / mask.rate <= point.frequency <= band.to / mask.rate)
 }
 
 // The amplitude at each point, of the filter that has these free taps.
@@ -135,7 +133,7 @@ pub fn Corridor.with_crests_of(self, free: [F64]) -> Corridor {
 
   response = @response(free)
   var added = @added
-  if @mask.has_slope() {
+  if @aim.mask.has_slope() {
     // A swing comes nearest to a sloping limit on its flank, and not at its top.
     added.append(@crests(i => @points[i].ripple_above(response[i])))
     added.append(@crests(i => @points[i].ripple_below(response[i])))
@@ -144,7 +142,7 @@ pub fn Corridor.with_crests_of(self, free: [F64]) -> Corridor {
     added.append(@crests(i => -response[i]))
   }
 
-  Corridor(@mask, @length, added)
+  Corridor(@aim, @length, added)
 }
 
 // The frequencies at which a height peaks, given that height at each point's index.
@@ -165,17 +163,17 @@ fn Corridor.crests(self, height: fn(Int) -> F64) -> List<F64> {
 }
 
 // Every band's edges, and the points between them, including any that were added.
-fn grid(mask: Mask, length: Length, added: [F64]) -> List<Point> {
-  var edges: List<F64> = [0.0, mask.rate / 2.0]
-  for band in mask.bands { edges.extend([band.from, band.to]) }
+fn grid(aim: Aim, length: Length, added: [F64]) -> List<Point> {
+  var edges: List<F64> = [0.0, aim.mask.rate / 2.0]
+  for band in aim.mask.bands { edges.extend([band.from, band.to]) }
   edges.sort_by(edge => edge)
   edges.dedup()
 
-  var points: List<Point> = [edge_point(mask, edges[0])]
+  var points: List<Point> = [edge_point(aim, edges[0])]
   for i in 1..edges.size {
     left = points[points.size - 1]
-    right = edge_point(mask, edges[i])
-    stretch = Stretch(mask, edges[i - 1], edges[i])
+    right = edge_point(aim, edges[i])
+    stretch = Stretch(aim, edges[i - 1], edges[i])
     frequencies = frequencies_between(left, right, length, added + stretch.ratio_steps())
     points.append(
       if stretch.bands.any(band => band.has_slope()) {
@@ -188,7 +186,7 @@ fn grid(mask: Mask, length: Length, added: [F64]) -> List<Point> {
   }
 
   // With unity, no tap can move the amplitude at 0 Hz, and the mask is known to allow it.
-  if mask.is_unity { points[1..].map(reaching_unity) } else { points }
+  if aim.mask.is_unity { points[1..].map(reaching_unity) } else { points }
 }
 
 // Near 0 Hz the amplitude can't be far from 1. If that's close to a limit and the target stayed in
@@ -200,14 +198,14 @@ fn reaching_unity(point: Point) -> Point {
 
   // Where 1 is outside the limits, it draws the target less the further off it is.
   pull = if lean.abs() <= 1.0 { lean } else { 1.0 / lean }
-  aim = limits.at_lean(pull / (1.0 + (frequency / unity_reach).powi(2)))
-  Point { ..point, target: Span { low: min(target.low, aim), high: max(target.high, aim) } }
+  leaning = limits.at_lean(pull / (1.0 + (frequency / unity_reach).powi(2)))
+  Point { ..point, target: Span { low: min(target.low, leaning), high: max(target.high, leaning) } }
 }
 
-fn edge_point(mask: Mask, edge: F64) -> Point {
-  limits = Stretch(mask, edge, edge).limits_at(edge)
+fn edge_point(aim: Aim, edge: F64) -> Point {
+  limits = Stretch(aim, edge, edge).limits_at(edge)
   target = Span { low: limits.middle(), high: limits.middle() }
-  Point { frequency: edge / mask.rate, limits, target }
+  Point { frequency: edge / aim.mask.rate, limits, target }
 }
 
 fn frequencies_between(left: Point, right: Point, length: Length, added: [F64]) -> List<F64> {
@@ -226,28 +224,28 @@ fn frequencies_between(left: Point, right: Point, length: Length, added: [F64]) 
 }
 
 // A range in hertz, and the bands that cover all of it.
-type Stretch { mask: read Mask, from: Hertz, to: Hertz, bands: List<read Band> }
+type Stretch { aim: read Aim, from: Hertz, to: Hertz, bands: List<read Band> }
 
-fn Stretch.new(mask: Mask, from: Hertz, to: Hertz) -> Stretch {
+fn Stretch.new(aim: Aim, from: Hertz, to: Hertz) -> Stretch {
   var bands = List<read Band>()
-  for band in mask.bands {
+  for band in aim.mask.bands {
     if band.covers(from) and band.covers(to) { bands.push(band) }
   }
 
-  Stretch { mask, from, to, bands }
+  Stretch { aim, from, to, bands }
 }
 
 // Near 0 Hz, a log slope can turn faster than the usual points would show.
 fn Stretch.ratio_steps(self) -> List<F64> {
   if not @bands.any(band => band.has_log_slope()) { return [] }
-  ratio_grid(@from, @to, min_steps_between_edges).map(hertz => hertz / @mask.rate)
+  ratio_grid(@from, @to, min_steps_between_edges).map(hertz => hertz / @aim.mask.rate)
 }
 
 // The amplitudes that all of its bands allow.
 fn Stretch.limits_at(self, hertz: F64) -> Span {
-  var high = gap_headroom * amplitude_of(@mask.top), low = -F64.infinity()
+  var high = @aim.gap_ceiling, low = -F64.infinity()
   for band in @bands {
-    high = min(high, amplitude_of(min(band.ceiling_at(hertz), @mask.top)))
+    high = min(high, amplitude_of(min(band.ceiling_at(hertz), @aim.cap)))
     if band.floor_at(hertz) is some(floor) { low = max(low, amplitude_of(floor) * floor_slack) }
   }
 
@@ -272,7 +270,7 @@ fn Stretch.sloped_points(self, left: Point, right: Point, frequencies: [F64]) ->
   left_lean = @limits_at(@from).lean_of(left.target.middle())
   right_lean = @limits_at(@to).lean_of(right.target.middle())
   frequencies.map(frequency => {
-    hertz = (frequency * @mask.rate).clamp(@from, @to)  // It can round to just outside.
+    hertz = (frequency * @aim.mask.rate).clamp(@from, @to)  // It can round to just outside.
     limits = @limits_at(hertz)
     progress = (hertz - @from) / (@to - @from)
     (from_left, from_right) = (left_lean * (1.0 - progress), right_lean * progress)
@@ -284,5 +282,3 @@ fn Stretch.sloped_points(self, left: Point, right: Point, frequencies: [F64]) ->
     Point { frequency, limits, target }
   })
 }
-
-fn amplitude_of(decibels: F64) -> F64 { 10.0.pow(decibels / 20.0) }

@@ -1,4 +1,5 @@
 // Lengthens the filter until its integers fit the mask.
+import ./aim { Aim }
 import ./corridor { Corridor, Length }
 import ./filter { Bits }
 import ./last_resort { is_as_asked }
@@ -51,7 +52,7 @@ pub fn fit(
   }
 
   // No attempt that succeeds within the limit is passed over.
-  claim every Aim.attempt returned attempt {
+  claim every Series.attempt returned attempt {
     if attempt is some(rounded)
         and is_success(rounded, mask)
         and rounded.filter.without_end_zeros().taps.size <= max_length {
@@ -83,11 +84,14 @@ fn Design.passes_within(self, max_length: Length) -> Bool {
   @verdict.passes() and @verdict.filter.taps.size <= max_length
 }
 
-// What fits before rounding, for each mask that the search designs for.
+// What fits before rounding, for each aim that the search has.
 type Surveys { as_written: Survey, capped: Survey? }
 
 fn Surveys.new(mask: Mask) -> Surveys {
-  Surveys { as_written: Survey(mask), capped: capped_variant(mask).map(capped => Survey(capped)) }
+  Surveys {
+    as_written: Survey(Aim.as_written(mask)),
+    capped: capped_aim(mask).map(aim => Survey(aim)),
+  }
 }
 
 fn Surveys.shortest_fit(edit self, max_length: Length) -> Length? {
@@ -122,25 +126,25 @@ fn search(mask: Mask, bits: Bits, unrounded_length: Length?, max_length: Length)
 
   spec longest = if found.passes() { found.filter.taps.size } else { max_length }
   claim every length in result.first..=longest { was_tried(length) }
-  claim every Aim.attempt returned attempt {
+  claim every Series.attempt returned attempt {
     if attempt is some(rounded) and is_success(rounded, mask) {
       found.passes() and found.filter == rounded.filter.without_end_zeros()
     }
   }
 
-  var aims = aims_for(mask), closest = List<Rounded>()
+  var all_series = series_for(mask), closest = List<Rounded>()
   first = first_length(unrounded_length, max_length)
   for length in first..=max_length {
-    invariant aims.size > 0 and has_tried_in_vain(mask, first, length)
-    invariant every aim in aims { aim.mask.is_unity == mask.is_unity }
+    invariant all_series.size > 0 and has_tried_in_vain(mask, first, length)
+    invariant every series in all_series { series.aim.mask.is_unity == mask.is_unity }
     invariant every rounded in closest { is_as_asked(rounded.filter, mask, bits) }
 
-    for i, edit aim in aims {
+    for i, edit series in all_series {
       invariant has_tried_in_vain(mask, first, length) and (i == 0 or was_tried(length))
-      invariant every other in aims { other.mask.is_unity == mask.is_unity }
+      invariant every other in all_series { other.aim.mask.is_unity == mask.is_unity }
       invariant every rounded in closest { is_as_asked(rounded.filter, mask, bits) }
 
-      rounded = aim.attempt(length, bits, closest.last()?.ripple) else continue
+      rounded = series.attempt(length, bits, closest.last()?.ripple) else continue
       if rounded.ripple <= 1.0 {
         verdict = judge(mask, rounded.filter.without_end_zeros())
         if verdict.passes() {
@@ -170,7 +174,7 @@ spec fn is_true_verdict(verdict: Verdict, mask: Mask, bits: Bits, max_length: Le
 }
 
 spec fn was_tried(length: Int) -> Bool {
-  any Aim.attempt(_, tried, _, _) returned _ { tried == length }
+  any Series.attempt(_, tried, _, _) returned _ { tried == length }
 }
 
 spec fn is_success(rounded: Rounded, mask: Mask) -> Bool {
@@ -179,38 +183,39 @@ spec fn is_success(rounded: Rounded, mask: Mask) -> Bool {
 
 spec fn has_tried_in_vain(mask: Mask, from: Int, until: Int) -> Bool {
   (every length in from..until { was_tried(length) })
-    and every Aim.attempt returned attempt {
+    and every Series.attempt returned attempt {
       not (attempt is some(rounded) and is_success(rounded, mask))
     }
 }
 
-// A mask to design for, and the latest design for it at an even length and at an odd one.
-data Aim { mask: Mask, latest_by_parity: [Ideal?; 2] = [none, none] }
+// The designs for one aim as the length grows, of which it keeps the latest even and odd ones.
+data Series { aim: Aim, latest_by_parity: [Ideal?; 2] = [none, none] }
 
-fn aims_for(mask: Mask) -> List<Aim> {
-  capped = capped_variant(mask) else return [Aim { mask }]
-  [Aim { mask }, Aim { mask: capped }]
+// Each length is tried for the mask as it's written, and then with its loose ceilings lowered.
+fn series_for(mask: Mask) -> List<Series> {
+  as_written = Series { aim: Aim.as_written(mask) }
+  capped = capped_aim(mask) else return [as_written]
+  [as_written, Series { aim: capped }]
 }
 
-// Under a ceiling far above every floor, the least ripple can take so much gain that the word has
-// no bits left for the tight bands. So each length is also tried with any such ceilings lowered.
-fn capped_variant(mask: Mask) -> Mask? {
-  capped = mask.capped()
-  if capped == mask { none } else { capped }
+// It's none where it would only repeat the mask as it's written.
+fn capped_aim(mask: Mask) -> Aim? {
+  capped = Aim.capped(mask)
+  if capped.lowers_a_ceiling() { capped } else { none }
 }
 
 // Designs and rounds one length. Rounding is slow, so it's skipped if it can neither fit nor be the
 // closest.
-fn Aim.attempt(edit self, length: Length, bits: Bits, closest_ripple: F64?) -> Rounded? {
+fn Series.attempt(edit self, length: Length, bits: Bits, closest_ripple: F64?) -> Rounded? {
   claim if result is some(rounded) {
-    is_as_asked(rounded.filter, @mask, bits) and rounded.filter.taps.size == length
+    is_as_asked(rounded.filter, @aim.mask, bits) and rounded.filter.taps.size == length
   } else {
     last next_ideal returned ideal and ideal.ripple > 1.0
   }
 
-  claim @mask.is_unity == old @mask.is_unity
+  claim @aim.mask.is_unity == old @aim.mask.is_unity
 
-  var corridor = Corridor(@mask, length)
+  var corridor = Corridor(@aim, length)
   ideal = next_ideal(edit corridor, @latest_by_parity[length % 2])
   @latest_by_parity[length % 2] = ideal
   if closest_ripple is some(closest) and ideal.ripple > max(closest, 1.0) { return none }

@@ -179,7 +179,7 @@ test "a failure returns the attempt with the least ripple" {
   design = fit(lowpass(), bits, max_length, default_limit: each(max_length, 48))
   first = design.unrounded_length else (max_length - 1)
   attempts = List.filled_by(max_length - first + 1, i => {
-    corridor = Corridor(lowpass(), first + i)
+    corridor = Corridor(Aim.as_written(lowpass()), first + i)
     rounding.search(corridor, remez.minimize_ripple(corridor).free, bits)
   })
 

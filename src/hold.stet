@@ -1,12 +1,19 @@
-// The gain where no band applies. The design holds it down, but a filter that meets the bands
-// passes even if rounding took it over.
+// The hold: how much gain there may be where no band applies. A free design could swing high enough
+// there to use up the word size and spoil the arithmetic. A filter that meets the bands passes even
+// if rounding took it over the hold, but with a warning.
 import ./band { Band, Hertz }
 import ./filter { Filter }
 import ./frequencies { dense_grid }
+import ./limit { amplitude_of }
 import ./mask { Mask }
 
-const headroom = 6.0  // the decibels from the mask's highest limit up to the hold
-const slack = 0.1     // the decibels by which a gain may be over it
+// The hold is this far above the highest limit. The design allows twice the amplitude, which is
+// 6.02 dB, and the warning counts from exactly 6. Making either match the other would change
+// answers, and the slack covers the 0.02 dB between them.
+const design_headroom_ratio = 2.0
+const warning_headroom_decibels = 6.0
+
+const slack = 0.1  // the decibels by which a gain may be over the hold, with no warning
 
 // Peaks that are equal can be computed this many decibels apart.
 const rounding_noise = 1e-10
@@ -14,9 +21,13 @@ const rounding_noise = 1e-10
 // A gain that's too far over the hold, in the gap between two frequencies.
 pub data Overshoot { gain: F64, frequency: F64, from: Hertz, to: Hertz }
 
-pub fn level(mask: Mask) -> F64 { mask.top + headroom }
+// The hold as an amplitude, for a design that lets no band have more than `cap` decibels.
+pub fn design_amplitude(cap: F64) -> F64 { design_headroom_ratio * amplitude_of(cap) }
 
-// The highest one, at the lowest frequency on a tie.
+// The hold in decibels, as the warning gives it.
+pub fn level(mask: Mask) -> F64 { mask.highest_limit + warning_headroom_decibels }
+
+// The highest overshoot, at the lowest frequency on a tie.
 pub fn worst_overshoot(mask: Mask, filter: Filter) -> Overshoot? {
   claim (result is none) == is_kept(mask, filter)
 
@@ -42,7 +53,7 @@ pub spec fn is_kept(mask: Mask, filter: Filter) -> Bool {
 // Whether the gain stays within 0.1 dB of the hold. Its numbers are README.md's.
 spec fn is_kept_in(gap: Band, mask: Mask, filter: Filter) -> Bool {
   every frequency in dense_grid(gap, mask.rate, filter.taps.size) {
-    not filter.gain(frequency / mask.rate) > mask.top + 6.0 + 0.1
+    not filter.gain(frequency / mask.rate) > mask.highest_limit + 6.0 + 0.1
   }
 }
 

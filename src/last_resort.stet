@@ -1,5 +1,6 @@
 // Chooses the filter to print when no attempt has succeeded. It's judged like any other, and nearly
 // always fails. It can pass, since the ripple counts the hold and the verdict doesn't.
+import ./aim { Aim }
 import ./corridor { Corridor, Length }
 import ./filter { Bits, Filter }
 import ./mask { Mask }
@@ -35,7 +36,7 @@ fn instead_of_silence(mask: Mask, bits: Bits, max_length: Length) -> Filter {
 
   // An even length has no gain at half the sample rate, which may be why it was silent.
   length = if max_length % 2 == 0 { max_length - 1 } else { max_length }
-  ideal = remez.minimize_ripple(Corridor(mask.capped(), length))
+  ideal = remez.minimize_ripple(Corridor(Aim.capped(mask), length))
   rounded = rounding.plainly(ideal.free, length, bits)
 
   // Beside a deep enough stopband the design is silence too, and a single tap has to do.

@@ -3,6 +3,8 @@
 // Much beyond this range, a limit would be lost in the rounding of double precision.
 pub type Decibels = F64 where -200.0 <= it <= 200.0
 
+pub fn amplitude_of(decibels: F64) -> F64 { 10.0.pow(decibels / 20.0) }
+
 pub type Limit = flat(Decibels) | sloped(Slope)
 
 // A straight line in decibels, against the frequency or against its logarithm.

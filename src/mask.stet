@@ -6,8 +6,8 @@ import ./limit { Decibels }
 pub type Mask {
   pub readonly rate: Rate,
   pub readonly bands: List<Band>,
-  pub readonly top: Decibels,           // the most that the design lets any band have
-  pub readonly is_unity: Bool = false,  // whether the gain at 0 Hz has to be exactly 0 dB
+  pub readonly highest_limit: Decibels,  // With unity, 0 dB counts as one.
+  pub readonly is_unity: Bool = false,   // whether the gain at 0 Hz has to be exactly 0 dB
 }
   // No floor reaches a ceiling, even its own band's: anywhere if both are flat, and otherwise at
   // the ends of their overlap. Between those, the prover can't follow a slope, so tests cover it.
@@ -16,7 +16,7 @@ pub type Mask {
   }
   claim every band in @bands { band.to <= @rate / 2.0 }
   claim every band in @bands {
-    if band.floor is some(floor) { floor.higher_end() < @top }
+    if band.floor is some(floor) { floor.higher_end() < @highest_limit }
   }
 
 pub type Refusal =
@@ -46,8 +46,8 @@ pub fn Mask.new(rate: Rate, take bands: List<Band>) -> Mask {
   }
 
   if bands.all(band => band.floor is none) { fail Refusal.no_floor }
-  top = bands.map(band => band.ceiling.higher_end()).max() else panic("a mask has a band")
-  Mask { rate, bands, top }
+  highest_limit = bands.map(band => band.ceiling.higher_end()).max() else panic("a mask has a band")
+  Mask { rate, bands, highest_limit }
 }
 
 // Names the first of the bands whose ceiling this band's floor reaches.
@@ -81,7 +81,7 @@ pub fn Mask.with_unity(self) -> Mask {
     fail Refusal.no_room_for_unity(band)
   }
 
-  Mask { ..self, top: max(@top, 0.0), is_unity: true }
+  Mask { ..self, highest_limit: max(@highest_limit, 0.0), is_unity: true }
 }
 
 spec fn allows_unity(band: Band) -> Bool {
@@ -97,17 +97,3 @@ fn has_room_for_unity(band: Band) -> Bool {
 }
 
 pub fn Mask.has_slope(self) -> Bool { @bands.any(band => band.has_slope()) }
-
-// The same mask, for a design that goes no more than 6 dB above its highest floor in any band.
-// Unity counts as a floor of 0 dB.
-pub fn Mask.capped(self) -> Mask {
-  highest =
-    @bands.filter_map(band => band.floor?.higher_end()).max() else panic("a mask has a floor")
-  Mask { ..self, top: min(@top, (if @is_unity { max(highest, 0.0) } else { highest }) + 6.0) }
-}
-
-// The same mask, with the highest ceiling there is wherever it had no band.
-pub fn Mask.with_gaps_open(self) -> Mask {
-  cover = Band { name: "all", from: 0.0, to: @rate / 2.0, floor: none, ceiling: :flat(200.0) }
-  Mask { ..self, bands: @bands + [cover], top: 200.0 }
-}

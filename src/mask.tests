@@ -1,4 +1,5 @@
 import random
+import ./aim { Aim }
 import ./limit { Limit, Scale }
 import ./samples { line, log_line, passband, refusal_of, shaped, stopband }
 
@@ -167,5 +168,5 @@ test "unity needs only a hair of room, and only at 0 Hz" {
 
   mask = Mask(100.0, [band]).with_unity()
   expect mask.bands == [band] and mask.is_unity
-  expect mask.capped().is_unity and mask.with_gaps_open().is_unity
+  expect Aim.capped(mask).mask.is_unity and Aim.with_gaps_open(mask).mask.is_unity
 }

@@ -1,5 +1,6 @@
 import math { pi }
 import random
+import ./aim { Aim }
 import ./mask { Mask }
 import ./samples {
   lowpass, passband, random_mask, random_sloped_mask, random_unity_mask, staircase, stopband,
@@ -39,42 +40,42 @@ fn is_held_by_unity(corridor: Corridor, ripple: F64) -> Bool {
 test "one tap splits the difference between a passband and a stopband" {
   // The amplitude should be from 1 to 10, and then under 0.1. So (5.5 - tap) / 4.5 = tap / 0.1.
   mask = Mask(8.0, [passband(0.0, 1.0, 0.0, 20.0), stopband(3.0, 4.0, -20.0)])
-  ideal = minimize_ripple(Corridor(mask, 1))
+  ideal = minimize_ripple(Corridor(Aim.as_written(mask), 1))
   expect ideal.free[0].is_near(0.55 / 4.6, 1e-9)
   expect ideal.ripple.is_near(5.5 / 4.6, 1e-9)
 }
 
 test "a lowpass has the least ripple at every length" {
-  corridor = Corridor(lowpass(), each(1..60))
+  corridor = Corridor(Aim.as_written(lowpass()), each(1..60))
   expect is_optimal(corridor, minimize_ripple(corridor))
 }
 
 test "bands that touch gain room as the filter grows" {
-  expect minimize_ripple(Corridor(staircase(), 75)).ripple < 0.1
+  expect minimize_ripple(Corridor(Aim.as_written(staircase()), 75)).ripple < 0.1
 }
 
 type ShortLength = Int where 1 <= it <= 40
 
 test "any mask gets the least ripple" (seed: u64, length: ShortLength) {
-  corridor = Corridor(random_mask(seed), length)
+  corridor = Corridor(Aim.as_written(random_mask(seed)), length)
   expect is_optimal(corridor, minimize_ripple(corridor))
 }
 
 test "a sloped mask gets the least ripple" (seed: u64, length: ShortLength) {
-  corridor = Corridor(random_sloped_mask(seed), length)
+  corridor = Corridor(Aim.as_written(random_sloped_mask(seed)), length)
   expect is_optimal(corridor, minimize_ripple(corridor))
 }
 
 // With the middle tap spoken for, there's one free coefficient fewer, and no peak at 0 Hz.
 test "a mask with unity gets the least ripple" (seed: u64, length: ShortLength) {
-  corridor = Corridor(random_unity_mask(seed), length)
+  corridor = Corridor(Aim.as_written(random_unity_mask(seed)), length)
   ideal = minimize_ripple(corridor)
   expect ideal.free.size == (length - 1) / 2 and is_optimal(corridor, ideal)
 }
 
 test "a stopband that starts a hair above 0 Hz sets the least ripple by itself" {
   (seed, length) = each((6362, 3), (21543, 24), (28272, 33))
-  corridor = Corridor(random_unity_mask(u64(seed)), length)
+  corridor = Corridor(Aim.as_written(random_unity_mask(u64(seed))), length)
   expect is_optimal(corridor, minimize_ripple(corridor))
 }
 
@@ -93,18 +94,18 @@ test "a stopband of any depth gets the least ripple" (
   depth: Depth,
   length: MiddleLength,
 ) {
-  corridor = Corridor(deep_lowpass(seed, depth), length)
+  corridor = Corridor(Aim.as_written(deep_lowpass(seed, depth)), length)
   expect is_optimal(corridor, minimize_ripple(corridor), slack: 2e-3)
 }
 
 test "a length at which no start settles is still as good as a shorter one" {
-  corridor = Corridor(deep_lowpass(each(1, 828), each(143, 171)), each(65, 68))
+  corridor = Corridor(Aim.as_written(deep_lowpass(each(1, 828), each(143, 171))), each(65, 68))
   expect is_optimal(corridor, minimize_ripple(corridor), slack: 2e-3)
 }
 
 // In turn: noise taken for peaks, a first start that stalls, and two levels that stay below 0.
 test "masks on which the exchange once stalled" {
   (seed, length) = each((74, 75), (28, 169), (1211, 2), (1202, 3))
-  corridor = Corridor(random_mask(u64(seed)), length)
+  corridor = Corridor(Aim.as_written(random_mask(u64(seed))), length)
   expect is_optimal(corridor, minimize_ripple(corridor))
 }

@@ -1,3 +1,4 @@
+import ./aim { Aim }
 import ./mask { Mask }
 import ./remez
 import ./samples { lowpass, passband, random_mask, random_unity_mask }
@@ -19,14 +20,14 @@ fn plainly_rounded_ripple(corridor: Corridor, ideal: [F64], bits: Bits) -> F64 {
 }
 
 test "the search fits a mask that plain rounding misses" {
-  corridor = Corridor(lowpass(), 36)
+  corridor = Corridor(Aim.as_written(lowpass()), 36)
   ideal = remez.minimize_ripple(corridor).free
   expect plainly_rounded_ripple(corridor, ideal, 12) > 1.0
   expect search(corridor, ideal, 12).ripple < 1.0
 }
 
 test "the search finds a fit that changing one or two taps at a time doesn't" {
-  corridor = Corridor(lowpass(), 35)
+  corridor = Corridor(Aim.as_written(lowpass()), 35)
   expect search(corridor, remez.minimize_ripple(corridor).free, 11).ripple < 1.0
 }
 
@@ -37,7 +38,7 @@ test "the search reports its filter's ripple, and is never worse than plain roun
   length: ShortLength,
   bits: Bits,
 ) {
-  corridor = Corridor(random_mask(seed), length)
+  corridor = Corridor(Aim.as_written(random_mask(seed)), length)
   ideal = remez.minimize_ripple(corridor).free
   Rounded { filter, ripple } = search(corridor, ideal, bits)
   half = filter.taps[length / 2..].map(tap => F64(tap) / 2.0.powi(filter.shift))
@@ -52,7 +53,7 @@ test "with unity, the taps add up to one, and the search reports their ripple" (
   length: ShortLength,
   bits: Bits,
 ) {
-  corridor = Corridor(random_unity_mask(seed), length)
+  corridor = Corridor(Aim.as_written(random_unity_mask(seed)), length)
   Rounded { filter, ripple } = search(corridor, remez.minimize_ripple(corridor).free, bits)
   expect filter.taps.size == length and filter.taps.sum() == 1 << filter.shift
   free = filter.taps[length / 2 + 1..].map(tap => F64(tap) / 2.0.powi(filter.shift))
@@ -62,7 +63,7 @@ test "with unity, the taps add up to one, and the search reports their ripple" (
 test "taps that are too large for the word at any scale still add up to one" {
   gain = each(60.0, 199.0)
   mask = Mask(2.0, [passband(0.5, 0.8, gain - 1.0, gain + 1.0)]).with_unity()
-  corridor = Corridor(mask, each(9, 10))
+  corridor = Corridor(Aim.as_written(mask), each(9, 10))
   filter = search(corridor, remez.minimize_ripple(corridor).free, each(2, 8)).filter
   expect filter.shift == 1 - corridor.length % 2 and filter.taps.sum() == 1 << filter.shift
 }

@@ -1,29 +1,29 @@
-// Finds which lengths fit a mask before rounding.
+// Finds which lengths fit an aim before rounding.
+import ./aim { Aim }
 import ./corridor { Corridor, Length }
-import ./mask { Mask }
 import ./remez { Ideal }
 
 // It keeps each design, since searches under two limits ask about many of the same lengths.
-pub type Survey { mask: Mask, ideals: Map<Length, Ideal> }
-  claim every length, ideal in @ideals { identical(ideal, ideal_of(@mask, length)) }
+pub type Survey { aim: Aim, ideals: Map<Length, Ideal> }
+  claim every length, ideal in @ideals { identical(ideal, ideal_of(@aim, length)) }
 
-pub fn Survey.new(mask: Mask) -> Survey { Survey { mask, ideals: Map() } }
+pub fn Survey.new(aim: Aim) -> Survey { Survey { aim, ideals: Map() } }
 
 // Grows by a quarter at a time, and then bisects.
 pub fn Survey.shortest_fit(edit self, max_length: Length) -> Length? {
-  claim identical(@mask, old @mask)
+  claim identical(@aim, old @aim)
   claim if result is some(length) {
     length <= max_length
-      and fits_within(@mask, length)
-      and (length == 1 or not fits_within(@mask, length - 1))
+      and fits_within(@aim, length)
+      and (length == 1 or not fits_within(@aim, length - 1))
   } else {
-    not fits_within(@mask, max_length)
+    not fits_within(@aim, max_length)
   }
 
   var too_short = 0, enough: Length = 1
   while not @has_fit_within(enough) {
     invariant 0 <= too_short < enough <= max_length
-    invariant too_short == 0 or not fits_within(@mask, too_short)
+    invariant too_short == 0 or not fits_within(@aim, too_short)
 
     if enough == max_length { return none }
     too_short = enough
@@ -31,7 +31,7 @@ pub fn Survey.shortest_fit(edit self, max_length: Length) -> Length? {
   }
 
   while enough - too_short > 1 {
-    invariant too_short == 0 or not fits_within(@mask, too_short)
+    invariant too_short == 0 or not fits_within(@aim, too_short)
 
     middle = (too_short + enough) / 2
     if @has_fit_within(middle) { enough = middle } else { too_short = middle }
@@ -44,19 +44,19 @@ pub fn Survey.shortest_fit(edit self, max_length: Length) -> Length? {
 // Finding no fit shows less: the exchange can miss one, and it holds down the gain in the gaps.
 pub fn Survey.rules_out(edit self, max_length: Length) -> Bool {
   for length in max(max_length - 1, 1)..=max_length {
-    corridor = Corridor(@mask, length)
+    corridor = Corridor(@aim, length)
     if remez.rules_out_fit(corridor, @ideal(length).free) { continue }
 
     // The best design may lean on the hold, or be silence if the length is far too short.
-    unheld = Corridor(@mask.with_gaps_open(), length)
+    unheld = Corridor(Aim.with_gaps_open(@aim.mask), length)
     if not remez.comes_across(unheld, free => remez.rules_out_fit(corridor, free)) { return false }
   }
 
   true
 }
 
-spec fn fits_within(mask: Mask, length: Length) -> Bool {
-  ideal_of(mask, length).ripple <= 1.0 or (length > 1 and ideal_of(mask, length - 1).ripple <= 1.0)
+spec fn fits_within(aim: Aim, length: Length) -> Bool {
+  ideal_of(aim, length).ripple <= 1.0 or (length > 1 and ideal_of(aim, length - 1).ripple <= 1.0)
 }
 
 // Two more taps never hurt, but one more can, so this tries an odd length and an even one.
@@ -66,12 +66,12 @@ fn Survey.has_fit_within(edit self, length: Length) -> Bool {
 
 fn Survey.ideal(edit self, length: Length) -> Ideal {
   if @ideals.get(length) is some(known) { return known }
-  ideal = ideal_of(@mask, length)
+  ideal = ideal_of(@aim, length)
   @ideals[length] = ideal
   ideal
 }
 
-fn ideal_of(mask: Mask, length: Length) -> Ideal {
-  var corridor = Corridor(mask, length)
+fn ideal_of(aim: Aim, length: Length) -> Ideal {
+  var corridor = Corridor(aim, length)
   remez.minimize_true_ripple(edit corridor)
 }
