@@ -4,10 +4,16 @@ import ./limit { Decibels, Limit, Slope }
 pub type Hertz = F64 where 0.0 <= it <= F64.max_value()
 pub type Rate = Hertz where it >= 1e-300  // Double precision can't halve a much smaller one.
 
+// The frequencies from one edge to the other, including both.
+pub data Interval { from: Hertz, to: Hertz } where from <= to
+
+pub fn Interval.covers(self, frequency: F64) -> Bool { @from <= frequency <= @to }
+
 // A band includes both of its edges. A stopband has no floor.
 pub data Band { name: Text, from: Hertz, to: Hertz, floor: Limit?, ceiling: Limit }
   where from <= to and ceiling.can_span(from, to) and (floor?.can_span(from, to) else true)
 
+pub fn Band.interval(self) -> Interval { Interval { from: @from, to: @to } }
 pub fn Band.covers(self, frequency: F64) -> Bool { @from <= frequency <= @to }
 
 pub fn Band.floor_at(self, frequency: F64) -> Decibels? {

@@ -22,7 +22,7 @@ pub fn describe(verdict: Verdict, rate: Rate) -> Text {
 }
 
 pub fn warning(over: Overshoot, mask: Mask) -> Text {
-  place = frequency_text(over.frequency, over.from, over.to, mask.rate)
+  place = frequency_text(over.frequency, over.gap.from, over.gap.to, mask.rate)
   "warning: the gain is {over.gain.to_fixed(1)} dB at {place} Hz, where no band applies. "
     + "The hold is {hold.level(mask).to_fixed(1)} dB."
 }
