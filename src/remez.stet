@@ -29,6 +29,12 @@ pub data Ideal { free: List<F64>, ripple: F64 }
 type Side = above | below
 data Peak { index: Int, side: Side, ripple: F64 }
 
+// How an exchange ended.
+type Outcome =
+  | settled  // It has the least ripple, or a negligible one.
+  | stopped  // It reached a filter that its caller was looking for.
+  | stalled  // Its equations had no solution, or it ran out of rounds.
+
 // The least ripple, on a corridor that gains points until they hide no crest that matters.
 pub fn minimize_true_ripple(edit corridor: Corridor) -> Ideal {
   claim corridor.length == old corridor.length and corridor.is_unity() == old corridor.is_unity()
@@ -48,13 +54,20 @@ pub fn minimize_true_ripple(edit corridor: Corridor) -> Ideal {
 
 // If no exchange settles, this returns the best filter that it came across, or a shorter one.
 pub fn minimize_ripple(corridor: Corridor) -> Ideal {
-  (best, has_settled) = try_each_start(corridor)
-  if has_settled { return best }
+  (best, outcome) = try_each_start(corridor, _ => false)
+  if outcome == :settled { return best }
 
   // With more taps than the mask needs, the level can be lost in rounding from every start.
-  (shorter, _) = try_each_start(corridor.at_length(corridor.length - 2 * (corridor.length / 10)))
+  shorter_corridor = corridor.at_length(corridor.length - 2 * (corridor.length / 10))
+  (shorter, _) = try_each_start(shorter_corridor, _ => false)
   fallback = padded(corridor, shorter.free)
   if fallback.ripple < best.ripple { fallback } else { best }
+}
+
+// Whether an exchange comes across a filter that's wanted, even one that isn't its best.
+pub fn comes_across(corridor: Corridor, is_wanted: fn([F64]) -> Bool) -> Bool {
+  (_, outcome) = try_each_start(corridor, is_wanted)
+  outcome == :stopped
 }
 
 // Whether this filter shows that none of its length can meet the bands. It does if it breaks their
@@ -83,16 +96,16 @@ fn noise_of(corridor: Corridor, free: [F64]) -> F64 {
   relative_noise * corridor.half_of(free).sum(tap => tap.abs())
 }
 
-// The best filter that an exchange came across, and whether one settled.
-fn try_each_start(corridor: Corridor) -> (Ideal, Bool) {
+// Starts again for as long as the exchange stalls. Returns the best filter that any came across,
+// and how the last one ended.
+fn try_each_start(corridor: Corridor, stops_at: fn([F64]) -> Bool) -> (Ideal, Outcome) {
   var best = padded(corridor, [])
   for offset in start_offsets {
-    if exchange(corridor, spread_evenly(corridor, offset), edit best, _ => false) {
-      return (best, true)
-    }
+    outcome = exchange(corridor, spread_evenly(corridor, offset), edit best, stops_at)
+    if outcome != :stalled { return (best, outcome) }
   }
 
-  (best, false)
+  (best, :stalled)
 }
 
 // A shorter filter, with zeros added at its ends.
@@ -101,31 +114,16 @@ fn padded(corridor: Corridor, shorter: [F64]) -> Ideal {
   Ideal { free, ripple: corridor.worst_ripple(corridor.response(free)) }
 }
 
-// Whether an exchange comes across a filter that's wanted, even one that isn't its best.
-pub fn comes_across(corridor: Corridor, is_wanted: fn([F64]) -> Bool) -> Bool {
-  var best = padded(corridor, []), has_found = false
-  for offset in start_offsets {
-    has_ended = exchange(corridor, spread_evenly(corridor, offset), edit best, free => {
-      has_found = is_wanted(free)
-      has_found
-    })
-
-    if has_ended { break }
-  }
-
-  has_found
-}
-
-// Returns whether it settled, or reached a filter that it should stop at.
+// Keeps in `best` the filter with the least ripple so far.
 fn exchange(
   corridor: Corridor,
   take reference: List<Peak>,
   edit best: Ideal,
   stops_at: fn([F64]) -> Bool,
-) -> Bool {
+) -> Outcome {
   for _ in 0..max_rounds {
-    (free, level) = level_ripple(corridor, reference) else return false
-    if stops_at(free) { return true }
+    (free, level) = level_ripple(corridor, reference) else return :stalled
+    if stops_at(free) { return :stopped }
     response = corridor.response(free)
     ripple = corridor.worst_ripple(response)
     if ripple < best.ripple { best = Ideal { free, ripple } }
@@ -133,14 +131,14 @@ fn exchange(
     candidates =
       List.filled_by(usable_points(corridor), i => peak_at(corridor, i, response[i], noise))
     if ripple <= negligible_ripple or not candidates.any(peak => exceeds(peak.ripple, level)) {
-      return true
+      return :settled
     }
 
     for edit peak in reference { peak.ripple = level }
     reference = keep_highest(alternating_peaks(candidates, reference), reference.size)
   }
 
-  false
+  :stalled
 }
 
 fn exceeds(ripple: F64, level: F64) -> Bool { ripple - level > tolerance * max(level, 1.0) }
