@@ -14,6 +14,8 @@ const distance_cost = 1e-6
 // Taps that are too large for unity at any scale are cut to this share, again and again.
 const shrink_step = 0.99
 
+// How many of the walk's suspects are asked about a move before its taps are checked for overflow.
+// They rule out most moves. The number only affects speed.
 const prime_suspects = 64
 
 pub data Rounded { filter: Filter, ripple: F64 }
@@ -35,7 +37,7 @@ pub fn search(corridor: Corridor, ideal: [F64], bits: Bits) -> Rounded {
   // taps at once, in ways that move the error to where there is room.
   goal = List.filled_by(scaled.size, i => scaled[i] - F64(rounded[i]))
   if lattice.guide_to(error_costs(corridor), goal) is some(guide) {
-    walk.step_if_better(walk.move_by(guide.near_point), walk.stay())
+    walk.step_if_better(walk.move_by(guide.near_point), walk.no_move())
     walk.descend(guide.steps)
   }
 
@@ -159,17 +161,19 @@ fn Walk.move_by(self, change: [Offset]) -> Move {
   Move { change, response: @corridor.effect_of(unscaled(change, @shift)) }
 }
 
-fn Walk.stay(self) -> Move { @move_by(List.filled(@free.size, 0)) }
+// A step is always two moves, which keeps one loop for judging it, with no test for a second move
+// at each point. To step by a single move, pair it with this one, which changes nothing.
+fn Walk.no_move(self) -> Move { @move_by(List.filled(@free.size, 0)) }
 
 // Steps either way along one or two directions at a time, until no such step lowers the ripple.
 fn Walk.descend(edit self, directions: [List<Offset>]) {
   var moves = directions.map(direction => @move_by(direction))
   moves.append(moves.map(move => move.reversed()))
-  stay = @stay()
+  no_move = @no_move()
   loop {
     before = @ripple
     for i, first in moves {
-      @step_if_better(first, stay)
+      @step_if_better(first, no_move)
       for second in moves[..i] { @step_if_better(first, second) }
     }
 
@@ -204,6 +208,11 @@ inline fn Walk.finds_objection(edit self, first: Move, second: Move, from: Int, 
   })
 
   at = from + (objection else return false)
-  @suspects.swap(at, at.isqrt() / 2)
+  @suspects.swap(at, promoted(at))
   true
 }
+
+// The new place of a suspect that has objected. From anywhere in the first 16,000, one objection
+// makes it a prime suspect, but it takes several to reach the front. So a point that rarely
+// objects doesn't displace those that often do. Their order only affects speed.
+fn promoted(place: Size) -> Size { place.isqrt() / 2 }
