@@ -2,9 +2,12 @@
 """Runs the built program on random masks that are sharp or extreme. Each has to get a report.
 
 Run it as `PROGRAM=tmp/main slow/never_panics.py`. It takes a minute or two."""
-import os
 import random
-import subprocess
+import sys
+from pathlib import Path
+
+sys.path.append(str(Path(__file__).resolve().parent.parent / "test"))
+from program import run
 
 
 def sharp_case(rng):
@@ -34,11 +37,8 @@ def extreme_case(rng):
 for seed in range(40):
     rng = random.Random(seed)
     bands, max_taps = (extreme_case if seed % 2 else sharp_case)(rng)
-    options = ["--bits", str(rng.choice([2, 8, 16, 24, 53])), "--max-taps", str(max_taps)]
+    bits = rng.choice([2, 8, 16, 24, 53])
     # --unity is refused if a stopband covers 0 Hz.
-    if rng.random() < 0.4 and " none " not in bands.split("\n")[0]:
-        options.append("--unity")
-    command = [os.environ["PROGRAM"], "-", *options]
-    result = subprocess.run(command, input=f"rate 48000\n{bands}", capture_output=True, text=True)
-    outcome = result.returncode, result.stdout[:4]
-    assert outcome in [(0, "PASS"), (1, "FAIL")], f"seed {seed}, {options}: {result.stderr}\n{bands}"
+    unity = rng.random() < 0.4 and " none " not in bands.split("\n")[0]
+    result = run(f"rate 48000\n{bands}", bits, max_taps, unity)
+    assert result.passed() or result.failed(), (seed, result)

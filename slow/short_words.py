@@ -1,12 +1,16 @@
 #!/usr/bin/env python3
-"""Times the built program on random masks in short words. Any verdict is due in about 20 seconds.
+"""Times the built program in short words, where any verdict is due in about 20 seconds.
 
 Run it as `PROGRAM=tmp/main slow/short_words.py`. It takes a few minutes."""
-import os
 import random
-import subprocess
+import sys
+from pathlib import Path
+
+sys.path.append(str(Path(__file__).resolve().parent.parent / "test"))
+from program import OVERFLOWING, run
 
 MASKS = 40
+MAX_SECONDS = 25
 
 
 def limit(gain, tilt, form):
@@ -31,14 +35,11 @@ def random_mask(rng):
     return "\n".join(lines)
 
 
+result = run(OVERFLOWING, bits=4, unity=True)
+assert result.failed() and "raise --bits" in result.stderr and result.seconds < MAX_SECONDS, result
+
 for seed in range(MASKS):
     rng = random.Random(seed)
     mask = random_mask(rng)
-    options = ["--bits", str(rng.randint(2, 8))] + rng.choice([[], [], ["--unity"]])
-    before = os.times().children_user
-    result = subprocess.run(
-        [os.environ["PROGRAM"], "-", *options], input=mask, capture_output=True, text=True
-    )
-    seconds = os.times().children_user - before
-    assert result.returncode in (0, 1), (seed, result)
-    assert seconds < 25, f"seed {seed} took {seconds:.0f} seconds with {options}:\n{mask}"
+    result = run(mask, bits=rng.randint(2, 8), unity=rng.choice([False, False, True]))
+    assert (result.passed() or result.failed()) and result.seconds < MAX_SECONDS, (seed, result)

@@ -2,9 +2,9 @@
 """Runs the built program, and judges the integers that it prints by a separate calculation."""
 import cmath
 import math
-import os
 import re
-import subprocess
+
+import program
 
 RATE = 2000
 OTHER_STEPS = 10007  # It's prime, so this grid shares only a band's edges with the program's.
@@ -173,10 +173,8 @@ def check(bands, bits, max_taps=255, passes=True, unity=False):
     mask = f"rate {RATE}\n"
     for name, band in zip(names, bands):
         mask += f"band {name} {' '.join(map(str, band)).lower()}\n"
-    command = [os.environ["PROGRAM"], "-", "--bits", str(bits), "--max-taps", str(max_taps)]
-    command += ["--unity"] if unity else []
-    run = subprocess.run(command, input=mask, capture_output=True, text=True)
-    assert run.returncode == (0 if passes else 1), run
+    run = program.run(mask, bits, max_taps, unity)
+    assert run.exit_code == (0 if passes else 1), run
 
     verdict, margins, tightest, coefficients = run.stdout.split("\n\n")
     heading, numbers = coefficients.split("\n", 1)

@@ -1,12 +1,9 @@
 #!/usr/bin/env python3
 """Times the built program in a word that's too small, against an ordinary mask in the same word.
 
-README.md's 20 seconds are about 12 times what that one takes. A bound in seconds would depend on
-the build, which is three times as slow without --thorough, so slow/short_words.py has that."""
-import os
-import subprocess
-
-LOWPASS = "rate 48000\nband pass 0 8000 -0.1 0.1\nband stop 12000 24000 none -60"
+A bound in seconds would depend on the machine and on the build, which is three times as slow
+without --thorough. So slow/short_words.py has that bound."""
+from program import LOWPASS, OVERFLOWING, run
 
 LIFT = """rate 48000
 band lift 0.01  3000  -1:9:log 30:40:log
@@ -20,16 +17,13 @@ band shelf 16000 18000 -43     -40
 band top   19750 24000 -20:-10 10:20"""
 
 
-def seconds_to_fail(mask, options):
-    command = [os.environ["PROGRAM"], "-", *options.split()]
-    before = os.times().children_user
-    result = subprocess.run(command, input=mask, capture_output=True, text=True)
-    seconds = os.times().children_user - before
-    assert result.returncode == 1 and "raise --bits" in result.stderr, result
-    return seconds
+def seconds_to_fail(mask, **options):
+    result = run(mask, bits=4, **options)
+    assert result.failed() and "raise --bits" in result.stderr, result
+    return result.seconds
 
 
-usual = seconds_to_fail(LOWPASS, "--bits 4")
-for mask, options in [(LIFT, "--bits 4"), (SHELF, "--bits 4 --max-taps 40")]:
-    seconds = seconds_to_fail(mask, options)
-    assert seconds < 12 * usual, (seconds, usual)
+usual = seconds_to_fail(LOWPASS)
+for mask, options in [(LIFT, {}), (SHELF, {"max_taps": 40}), (OVERFLOWING, {"unity": True})]:
+    seconds = seconds_to_fail(mask, **options)
+    assert seconds < 12 * usual, (mask, seconds, usual)
