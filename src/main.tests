@@ -1,13 +1,96 @@
 import server/scenarios { CommandResult, run_command }
 
 const gentle = "rate 12\nband pass 0 2 -3 1\nband stop 4 6 none -10\n"
+const lowpass = "rate 48000\nband pass 0 8000 -0.1 0.1\nband stop 12000 24000 none -60\n"
+const draft = "rate 48000\nband pass 0 5000 -0.25 0.25\nband stop 8500 24000 none -80\n"
+const deep_stopband = "rate 48000\nband pass 0 6000 -3 3\nband stop 8000 24000 none -80\n"
+const narrow_tilt = "rate 48000\nband tilt 3500 4000 -6.1:-9.1 -5.9:-8.9\n"
+
+const draft_report = """
+  PASS: the mask is met by 44 taps of 14 bits
+
+  Margins (Hz, dB)
+  band  from     to  lowest  highest  margin
+  pass     0   5000   -0.25     0.25  0.0469  ok
+  stop  8500  24000    none      -80  0.2755  ok
+
+  Tightest frequencies (Hz, dB)
+  band  frequency      gain  margin
+  pass     4501.7    0.2031  0.0469
+  pass     5000.0   -0.1747  0.0752
+  pass     1235.1   -0.1716  0.0784
+  stop    11397.2  -80.2755  0.2755
+  stop     8500.0  -80.5785  0.5784
+  stop    13331.5  -81.0145  1.0144
+
+  Coefficients (multiply each by 2^-14)
+     4    17    41    68    79    51   -23  -116
+  -168  -117    50   261   374   254  -117  -577
+  -817  -528   412  1817  3230  4115  4115  3230
+  1817   412  -528  -817  -577  -117   254   374
+   261    50  -117  -168  -116   -23    51    79
+    68    41    17     4
+
+  """
+
+const five_tap_report = """
+  PASS: the mask is met by 5 taps of 5 bits
+
+  Margins (Hz, dB)
+  band   from     to  lowest  highest  margin
+  pass      0   3000      -1        1  0.4465  ok
+  stop  15000  24000    none      -26  4.1029  ok
+
+  Tightest frequencies (Hz, dB)
+  band  frequency      gain   margin
+  pass     3000.0   -0.5534   0.4465
+  pass        0.0    0.2673   0.7327
+  stop    24000.0  -30.1030   4.1029
+  stop    15000.0  -34.0554   8.0554
+  stop    17575.2  -39.6454  13.6454
+
+  Coefficients (multiply each by 2^-5)
+  3  8  11  8  3
+
+  """
 
 fn with_tool(scene: fn()) {
   scenarios.run(main, autostart: false, files: [("gentle.mask", gentle)], scene)
 }
 
+fn expect_result(mask: Str, options: Str, expected: CommandResult) {
+  with_tool(() => { expect run_command("- {options}", input: mask) == expected })
+}
+
+fn expect_pass(mask: Str, options: Str, report: Str, stderr: Str = "") {
+  expect_result(mask, options, CommandResult { stdout: report, stderr })
+}
+
+fn expect_fail(mask: Str, options: Str, report: Str, stderr: Str) {
+  expect_result(mask, options, CommandResult { exit_code: 1, stdout: report, stderr })
+}
+
+fn expect_refusal(bands: Str, message: Str, options: Str = "") {
+  expect_result("rate 48000\n{bands}", options, refused(message))
+}
+
 fn refused(message: Str) -> CommandResult {
   CommandResult { exit_code: 2, stderr: "maskfit: {message}\n" }
+}
+
+fn warning(gain: Str, frequency: Str, hold: Str) -> Text {
+  "maskfit: warning: the gain is {gain} dB at {frequency} Hz, where no band applies. "
+    + "The hold is {hold} dB.\n"
+}
+
+fn too_few_taps(limit: Int) -> Text {
+  "maskfit: found no fit up to length {limit}. "
+    + "None fits before rounding either, so raise --max-taps.\n"
+}
+
+fn too_few_bits(limit: Int, unrounded_length: Int) -> Text {
+  "maskfit: found no fit up to length {limit}. "
+    + "Length {unrounded_length} fits before rounding, so raise --bits, or else --max-taps.\n"
 }
 
 test "a mask that's met exits with 0, from a file or from standard input" with scenarios {
@@ -48,41 +131,6 @@ test "other bad input exits with 2" with scenarios {
     expect run_command("gentle.mask --max-taps 0").exit_code == 2
   })
 }
-
-const draft = "rate 48000\nband pass 0 5000 -0.25 0.25\nband stop 8500 24000 none -80\n"
-
-fn expect_pass(mask: Str, options: Str, report: Str) {
-  with_tool(() => {
-    expect run_command("- {options}", input: mask) == CommandResult { stdout: report }
-  })
-}
-
-const draft_report = """
-  PASS: the mask is met by 44 taps of 14 bits
-
-  Margins (Hz, dB)
-  band  from     to  lowest  highest  margin
-  pass     0   5000   -0.25     0.25  0.0469  ok
-  stop  8500  24000    none      -80  0.2755  ok
-
-  Tightest frequencies (Hz, dB)
-  band  frequency      gain  margin
-  pass     4501.7    0.2031  0.0469
-  pass     5000.0   -0.1747  0.0752
-  pass     1235.1   -0.1716  0.0784
-  stop    11397.2  -80.2755  0.2755
-  stop     8500.0  -80.5785  0.5784
-  stop    13331.5  -81.0145  1.0144
-
-  Coefficients (multiply each by 2^-14)
-     4    17    41    68    79    51   -23  -116
-  -168  -117    50   261   374   254  -117  -577
-  -817  -528   412  1817  3230  4115  4115  3230
-  1817   412  -528  -817  -577  -117   254   374
-   261    50  -117  -168  -116   -23    51    79
-    68    41    17     4
-
-  """
 
 test "a limit of the length that the default finds gives the same report" with scenarios {
   expect_pass(draft, each("--bits 14", "--bits 14 --max-taps 44"), draft_report)
@@ -194,7 +242,7 @@ test "a long filter is found at its own length" with scenarios {
 }
 
 test "one tap under that length fails, with the closest attempt within the limit" with scenarios {
-  stdout = """
+  report = """
     FAIL: the mask is not met by 43 taps of 14 bits
 
     Margins (Hz, dB)
@@ -221,16 +269,11 @@ test "one tap under that length fails, with the closest attempt within the limit
 
     """
 
-  stderr = "maskfit: found no fit up to length 43. "
-    + "Length 42 fits before rounding, so raise --bits, or else --max-taps.\n"
-  with_tool(() => {
-    expect run_command("- --bits 14 --max-taps 43", input: draft)
-      == CommandResult { exit_code: 1, stdout, stderr }
-  })
+  expect_fail(draft, "--bits 14 --max-taps 43", report, too_few_bits(43, 42))
 }
 
 test "a limit that nothing fits before rounding fails, with the closest attempt" with scenarios {
-  stdout = """
+  report = """
     FAIL: the mask is not met by 30 taps of 14 bits
 
     Margins (Hz, dB)
@@ -255,12 +298,7 @@ test "a limit that nothing fits before rounding fails, with the closest attempt"
 
     """
 
-  stderr = "maskfit: found no fit up to length 30. "
-    + "None fits before rounding either, so raise --max-taps.\n"
-  with_tool(() => {
-    expect run_command("- --bits 14 --max-taps 30", input: draft)
-      == CommandResult { exit_code: 1, stdout, stderr }
-  })
+  expect_fail(draft, "--bits 14 --max-taps 30", report, too_few_taps(30))
 }
 
 test "a report shows slopes, and the nearer limit at each tightest frequency" with scenarios {
@@ -329,7 +367,8 @@ test "a report shows log slopes" with scenarios {
 }
 
 test "a slope that isn't met shows which limit is missed at each edge" with scenarios {
-  stdout = """
+  mask = "rate 8000\nband tilt 100 3400 0.25:-1 0.75:-0.5\n"
+  report = """
     FAIL: the mask is not met by 1 tap of 2 bits
 
     Margins (Hz, dB)
@@ -346,20 +385,7 @@ test "a slope that isn't met shows which limit is missed at each edge" with scen
 
     """
 
-  stderr = "maskfit: found no fit up to length 1. "
-    + "None fits before rounding either, so raise --max-taps.\n"
-  with_tool(() => {
-    expect run_command(
-      "- --bits 2 --max-taps 1",
-      input: "rate 8000\nband tilt 100 3400 0.25:-1 0.75:-0.5\n",
-    ) == CommandResult { exit_code: 1, stdout, stderr }
-  })
-}
-
-fn expect_refusal(bands: Str, message: Str) {
-  with_tool(() => {
-    expect run_command("-", input: "rate 48000\n{bands}") == refused(message)
-  })
+  expect_fail(mask, "--bits 2 --max-taps 1", report, too_few_taps(1))
 }
 
 test "a slope that clashes is refused at its worst, with both limits there" with scenarios {
@@ -399,27 +425,6 @@ test "the help describes slopes" with scenarios {
   })
 }
 
-const five_tap_report = """
-  PASS: the mask is met by 5 taps of 5 bits
-
-  Margins (Hz, dB)
-  band   from     to  lowest  highest  margin
-  pass      0   3000      -1        1  0.4465  ok
-  stop  15000  24000    none      -26  4.1029  ok
-
-  Tightest frequencies (Hz, dB)
-  band  frequency      gain   margin
-  pass     3000.0   -0.5534   0.4465
-  pass        0.0    0.2673   0.7327
-  stop    24000.0  -30.1030   4.1029
-  stop    15000.0  -34.0554   8.0554
-  stop    17575.2  -39.6454  13.6454
-
-  Coefficients (multiply each by 2^-5)
-  3  8  11  8  3
-
-  """
-
 test "--unity makes the coefficients add up to one, where they otherwise wouldn't" with scenarios {
   mask = "rate 48000\nband pass 0 3000 -1 1\nband stop 15000 24000 none -26\n"
   unity = """
@@ -446,7 +451,7 @@ test "--unity makes the coefficients add up to one, where they otherwise wouldn'
 
 test "--unity works under a slope, and takes no value" with scenarios {
   mask = "rate 48000\nband tilt 0 12000 -1:-5 1:-2.5\nband stop 21000 24000 none -10\n"
-  stdout = """
+  report = """
     PASS: the mask is met by 3 taps of 5 bits
 
     Margins (Hz, dB)
@@ -466,7 +471,8 @@ test "--unity works under a slope, and takes no value" with scenarios {
     """
 
   with_tool(() => {
-    expect run_command("--unity - --bits 5 --max-taps 3", input: mask) == CommandResult { stdout }
+    expect run_command("--unity - --bits 5 --max-taps 3", input: mask)
+      == CommandResult { stdout: report }
     expect run_command("--unity=1 -", input: mask).exit_code == 2
   })
 }
@@ -501,10 +507,8 @@ test "--unity is refused for the first band that leaves no room around 0 dB" wit
     ("band shelf 0 8000 0:-6 1:-4\nband stop 12000 24000 none -40", "shelf"),
   )
 
-  with_tool(() => {
-    expect run_command("- --unity", input: "rate 48000\n{bands}")
-      == refused("--unity needs room around 0 dB at 0 Hz, and band {name} leaves none")
-  })
+  message = "--unity needs room around 0 dB at 0 Hz, and band {name} leaves none"
+  expect_refusal(bands, message, options: "--unity")
 }
 
 test "a mask that's refused without --unity gets the same message with it" with scenarios {
@@ -556,46 +560,34 @@ test "a band after a lone carriage return can contradict another" with scenarios
 
 test "a refusal counts lines by every kind of line end" with scenarios {
   mask = "rate 48000\r\n# draft\r\rband pass 0 8000 -1 1\nband stop 12000 24000 none\r\n"
-  with_tool(() => {
-    expect run_command("-", input: mask)
-      == refused("line 5: expected `rate HZ` or `band NAME FROM TO LOWEST HIGHEST`")
-  })
+  message = "line 5: expected `rate HZ` or `band NAME FROM TO LOWEST HIGHEST`"
+  expect_result(mask, "", refused(message))
 }
 
 test "a FAIL prints its closest attempt however faint, if it isn't all zeros" with scenarios {
-  mask = "rate 48000\nband pass 0 6000 -3 3\nband stop 8000 24000 none -80\n"
-  with_tool(() => {
-    result = run_command("- --bits 2 --max-taps 1", input: mask)
-    expect result.exit_code == 1 and result.stderr.contains("--max-taps")
-    expect result.stdout == """
-      FAIL: the mask is not met by 1 tap of 2 bits
+  report = """
+    FAIL: the mask is not met by 1 tap of 2 bits
 
-      Margins (Hz, dB)
-      band  from     to  lowest  highest    margin
-      pass     0   6000      -3        3  -69.2472  FAIL
-      stop  8000  24000    none      -80   -7.7529  FAIL
+    Margins (Hz, dB)
+    band  from     to  lowest  highest    margin
+    pass     0   6000      -3        3  -69.2472  FAIL
+    stop  8000  24000    none      -80   -7.7529  FAIL
 
-      Tightest frequencies (Hz, dB)
-      band  frequency      gain    margin
-      pass        0.0  -72.2472  -69.2472
-      stop     8000.0  -72.2472   -7.7529
+    Tightest frequencies (Hz, dB)
+    band  frequency      gain    margin
+    pass        0.0  -72.2472  -69.2472
+    stop     8000.0  -72.2472   -7.7529
 
-      Coefficients (multiply each by 2^-12)
-      1
+    Coefficients (multiply each by 2^-12)
+    1
 
-      """
-  })
+    """
+
+  expect_fail(deep_stopband, "--bits 2 --max-taps 1", report, too_few_taps(1))
 }
-
-fn warning(gain: Str, frequency: Str, hold: Str) -> Text {
-  "maskfit: warning: the gain is {gain} dB at {frequency} Hz, where no band applies. "
-    + "The hold is {hold} dB.\n"
-}
-
-const narrow_tilt = "rate 48000\nband tilt 3500 4000 -6.1:-9.1 -5.9:-8.9\n"
 
 test "a pass that's over the hold keeps its report, and warns" with scenarios {
-  stdout = """
+  report = """
     PASS: the mask is met by 4 taps of 6 bits
 
     Margins (Hz, dB)
@@ -613,14 +605,11 @@ test "a pass that's over the hold keeps its report, and warns" with scenarios {
 
     """
 
-  with_tool(() => {
-    expect run_command("- --bits 6 --max-taps 4", input: narrow_tilt)
-      == CommandResult { stdout, stderr: warning("9.8", "15171.9", "0.1") }
-  })
+  expect_pass(narrow_tilt, "--bits 6 --max-taps 4", report, warning("9.8", "15171.9", "0.1"))
 }
 
 test "a pass with --unity warns too, even of half the sample rate" with scenarios {
-  stdout = """
+  report = """
     PASS: the mask is met by 5 taps of 5 bits
 
     Margins (Hz, dB)
@@ -638,10 +627,7 @@ test "a pass with --unity warns too, even of half the sample rate" with scenario
     """
 
   mask = "rate 48000\nband tilt 7000 11500 -4:-1 -2:1\n"
-  with_tool(() => {
-    expect run_command("- --unity --bits 5 --max-taps 5", input: mask)
-      == CommandResult { stdout, stderr: warning("9.5", "24000.0", "7.0") }
-  })
+  expect_pass(mask, "--unity --bits 5 --max-taps 5", report, warning("9.5", "24000.0", "7.0"))
 }
 
 test "a pass that keeps to the hold has no warning" with scenarios {
@@ -668,7 +654,6 @@ test "a pass that keeps to the hold has no warning" with scenarios {
 }
 
 test "with no options, the word has 16 bits" with scenarios {
-  mask = "rate 48000\nband pass 0 8000 -0.1 0.1\nband stop 12000 24000 none -60\n"
   report = """
     PASS: the mask is met by 33 taps of 16 bits
 
@@ -695,7 +680,7 @@ test "with no options, the word has 16 bits" with scenarios {
 
     """
 
-  expect_pass(mask, "", report)
+  expect_pass(lowpass, "", report)
 }
 
 test "a loose ceiling on a passband is lowered for the design, and judged as written"
@@ -761,8 +746,7 @@ test "a band over all frequencies lifts the hold" with scenarios {
 }
 
 test "with --unity, a filter that fails adds up to one too" with scenarios {
-  mask = "rate 48000\nband pass 0 8000 -0.1 0.1\nband stop 12000 24000 none -60\n"
-  stdout = """
+  report = """
     FAIL: the mask is not met by 20 taps of 12 bits
 
     Margins (Hz, dB)
@@ -786,17 +770,11 @@ test "with --unity, a filter that fails adds up to one too" with scenarios {
 
     """
 
-  stderr = "maskfit: found no fit up to length 20. "
-    + "None fits before rounding either, so raise --max-taps.\n"
-  with_tool(() => {
-    expect run_command("- --unity --bits 12 --max-taps 20", input: mask)
-      == CommandResult { exit_code: 1, stdout, stderr }
-  })
+  expect_fail(lowpass, "--unity --bits 12 --max-taps 20", report, too_few_taps(20))
 }
 
 test "a FAIL prints a plainly rounded design in place of zeros" with scenarios {
-  mask = "rate 48000\nband pass 0 6000 -3 3\nband stop 8000 24000 none -80\n"
-  stdout = """
+  report = """
     FAIL: the mask is not met by 25 taps of 8 bits
 
     Margins (Hz, dB)
@@ -821,17 +799,12 @@ test "a FAIL prints a plainly rounded design in place of zeros" with scenarios {
 
     """
 
-  stderr = "maskfit: found no fit up to length 30. "
-    + "None fits before rounding either, so raise --max-taps.\n"
-  with_tool(() => {
-    expect run_command("- --bits 8 --max-taps 30", input: mask)
-      == CommandResult { exit_code: 1, stdout, stderr }
-  })
+  expect_fail(deep_stopband, "--bits 8 --max-taps 30", report, too_few_taps(30))
 }
 
 test "the hold follows the highest limit below 0 dB too" with scenarios {
   mask = "rate 48000\nband tilt 2500 4500 -12.5:-15.5 -11.5:-14.5\n"
-  stdout = """
+  report = """
     PASS: the mask is met by 3 taps of 5 bits
 
     Margins (Hz, dB)
@@ -848,10 +821,7 @@ test "the hold follows the highest limit below 0 dB too" with scenarios {
 
     """
 
-  with_tool(() => {
-    expect run_command("- --bits 5 --max-taps 3", input: mask)
-      == CommandResult { stdout, stderr: warning("-3.5", "24000.0", "-5.5") }
-  })
+  expect_pass(mask, "--bits 5 --max-taps 3", report, warning("-3.5", "24000.0", "-5.5"))
 }
 
 test "a passband and a stopband that share an edge are refused at that frequency" with scenarios {
@@ -864,7 +834,5 @@ test "a passband and a stopband that share an edge are refused at that frequency
 
 test "a band that only ends above half the sample rate is refused" with scenarios {
   mask = "rate 44100\nband pass 0 8000 -0.1 0.1\nband stop 12000 24000 none -60\n"
-  with_tool(() => {
-    expect run_command("-", input: mask) == refused("band stop ends above half the sample rate")
-  })
+  expect_result(mask, "", refused("band stop ends above half the sample rate"))
 }
