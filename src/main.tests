@@ -93,6 +93,8 @@ fn too_few_bits(limit: Int, unrounded_length: Int) -> Text {
     + "Length {unrounded_length} fits before rounding, so raise --bits, or else --max-taps.\n"
 }
 
+// ---- The command line and the exit codes ----
+
 test "a mask that's met exits with 0, from a file or from standard input" with scenarios {
   with_tool(() => {
     result = run_command("gentle.mask --bits 4")
@@ -110,15 +112,6 @@ test "a mask that isn't met exits with 1, and says what to raise" with scenarios
   })
 }
 
-test "a contradiction is refused with both bands named, and nothing is published" with scenarios {
-  with_tool(() => {
-    expect run_command("-", input: gentle + "band notch 1 3 none -20") == refused(
-      "the mask leaves no room from 1 to 2 Hz: band pass needs at least -3 dB, "
-        + "and band notch allows at most -20 dB"
-    )
-  })
-}
-
 test "other bad input exits with 2" with scenarios {
   with_tool(() => {
     expect run_command("missing") == refused("\"missing\": no such file or folder")
@@ -132,13 +125,366 @@ test "other bad input exits with 2" with scenarios {
   })
 }
 
-test "a limit of the length that the default finds gives the same report" with scenarios {
-  expect_pass(draft, each("--bits 14", "--bits 14 --max-taps 44"), draft_report)
+test "with no options, the word has 16 bits" with scenarios {
+  report = """
+    PASS: the mask is met by 33 taps of 16 bits
+
+    Margins (Hz, dB)
+    band   from     to  lowest  highest  margin
+    pass      0   8000    -0.1      0.1  0.0011  ok
+    stop  12000  24000    none      -60  0.1009  ok
+
+    Tightest frequencies (Hz, dB)
+    band  frequency      gain  margin
+    pass     4801.1    0.0988  0.0011
+    pass     3227.3   -0.0987  0.0012
+    pass     7477.3    0.0979  0.0020
+    stop    15505.7  -60.1010  0.1009
+    stop    19664.8  -60.1052  0.1051
+    stop    12312.5  -60.1180  0.1179
+
+    Coefficients (multiply each by 2^-16)
+       32   -138  -392   -305    326    771    76  -1218
+    -1086   1129  2645    202  -4387  -4045  5764  19790
+    26480  19790  5764  -4045  -4387    202  2645   1129
+    -1086  -1218    76    771    326   -305  -392   -138
+       32
+
+    """
+
+  expect_pass(lowpass, "", report)
+}
+
+test "the help describes slopes" with scenarios {
+  with_tool(() => {
+    help = run_command("--help").stdout
+    expect help.contains("`A:B`") and help.contains("`A:B:log`")
+  })
+}
+
+test "the help describes --unity" with scenarios {
+  with_tool(() => {
+    expect run_command("--help").stdout.contains("--unity       make the gain at 0 Hz exactly 0 dB")
+  })
+}
+
+// ---- Line ends ----
+
+test "a lone carriage return ends a comment, so the band after it is judged" with scenarios {
+  mask = "rate 48000\nband pass 0 8000 -0.1 0.1 # flat\rband stop 12000 24000 none -60"
+  with_tool(() => {
+    result = run_command("-", input: mask)
+    expect result.stdout.starts_with("PASS: the mask is met by 33 taps of 16 bits\n")
+    expect result == run_command("-", input: mask.replace("\r", "\n"))
+  })
+}
+
+test "carriage returns can end some of a mask's lines, or all of them" with scenarios {
+  mask = each(
+    "rate 48000\nband pass 0 3000 -1 1 # flat\rband stop 15000 24000 none -26\n",
+    "# draft\rrate 48000\r\rband pass 0 3000 -1 1\rband stop 15000 24000 none -26\r",
+  )
+
+  expect_pass(mask, "--bits 5 --max-taps 5", five_tap_report)
+}
+
+test "a band after a lone carriage return can contradict another" with scenarios {
+  expect_refusal(
+    "band pass 0 8000 -1 1 # flat\rband cap 4000 24000 none -40\n",
+    "the mask leaves no room from 4000 to 8000 Hz: band pass needs at least -1 dB, "
+      + "and band cap allows at most -40 dB",
+  )
+}
+
+test "a refusal counts lines by every kind of line end" with scenarios {
+  mask = "rate 48000\r\n# draft\r\rband pass 0 8000 -1 1\nband stop 12000 24000 none\r\n"
+  message = "line 5: expected `rate HZ` or `band NAME FROM TO LOWEST HIGHEST`"
+  expect_result(mask, "", refused(message))
+}
+
+// ---- Masks that are refused ----
+
+test "a contradiction is refused with both bands named, and nothing is published" with scenarios {
+  with_tool(() => {
+    expect run_command("-", input: gentle + "band notch 1 3 none -20") == refused(
+      "the mask leaves no room from 1 to 2 Hz: band pass needs at least -3 dB, "
+        + "and band notch allows at most -20 dB"
+    )
+  })
+}
+
+test "a passband and a stopband that share an edge are refused at that frequency" with scenarios {
+  expect_refusal(
+    "band pass 0 8000 -1 1\nband stop 8000 24000 none -40\n",
+    "the mask leaves no room at 8000 Hz: band pass needs at least -1 dB, "
+      + "and band stop allows at most -40 dB",
+  )
+}
+
+test "a band that reaches past half the sample rate is refused" with scenarios {
+  mask = "rate 44100\nband pass 0 8000 -0.1 0.1\nband stop 12000 24000 none -60\n"
+  expect_result(mask, "", refused("band stop ends above half the sample rate"))
+}
+
+test "a slope that clashes is refused at its worst, with both limits there" with scenarios {
+  expect_refusal(
+    "band need 1000 16000 -20:0:log 6\nband cap 1000 16000 none -15:1\n",
+    "the mask leaves no room at 6762.6 Hz: band need needs at least -6.2121 dB, "
+      + "and band cap allows at most -8.8532 dB",
+  )
+}
+
+test "a slope that clashes with a flat limit is refused in the same form" with scenarios {
+  expect_refusal(
+    "band pass 0 9000 -10 1\nband skirt 8000 12000 none 0:-40\n",
+    "the mask leaves no room at 9000.0 Hz: band pass needs at least -10.0000 dB, "
+      + "and band skirt allows at most -10.0000 dB",
+  )
+}
+
+test "a log slope from 0 Hz is refused" with scenarios {
+  expect_refusal(
+    "band tilt 0 8000 -1:-7:log 1\n",
+    "line 2: a `log` slope needs a band that starts above 0 Hz",
+  )
+}
+
+test "a slope at a single frequency is refused" with scenarios {
+  expect_refusal(
+    "band pass 0 8000 -1 1\nband tone 12000 12000 none -20:-30\n",
+    "line 3: a slope needs a band whose edges differ",
+  )
+}
+
+// ---- Slopes ----
+
+test "a report shows slopes, and the nearer limit at each tightest frequency" with scenarios {
+  mask = """
+    rate 48000
+    band pass 0 4000 -0.5 0.25
+    band skirt 8000 20000 -2.5:-11.5 -0.5:-9
+    band top 20000 24000 none -10:-11.5
+    """
+
+  report = """
+    PASS: the mask is met by 3 taps of 5 bits
+
+    Margins (Hz, dB)
+    band    from     to      lowest    highest  margin
+    pass       0   4000        -0.5       0.25  0.0522  ok
+    skirt   8000  20000  -2.5:-11.5    -0.5:-9  0.6964  ok
+    top    20000  24000        none  -10:-11.5  0.4506  ok
+
+    Tightest frequencies (Hz, dB)
+    band   frequency      gain     limit  margin
+    pass      4000.0   -0.4477   -0.5000  0.0522
+    pass         0.0    0.0000    0.2500  0.2500
+    skirt     8000.0   -1.8035   -2.5000  0.6964
+    skirt    12500.0   -4.4301   -3.6875  0.7426
+    skirt    19578.1  -10.1424  -11.1836  1.0411
+    top      20000.0  -10.4506  -10.0000  0.4506
+    top      24000.0  -12.0412  -11.5000  0.5411
+
+    Coefficients (multiply each by 2^-4)
+    3  10  3
+
+    """
+
+  expect_pass(mask, "--bits 5", report)
+}
+
+test "a report shows log slopes" with scenarios {
+  mask = """
+    rate 48000
+    band pass 0 2000 -0.25 0.25
+    band tilt 8000 20000 -2.25:-10.75:log 0.25:-8.25:log
+    """
+
+  report = """
+    PASS: the mask is met by 3 taps of 5 bits
+
+    Margins (Hz, dB)
+    band  from     to            lowest         highest  margin
+    pass     0   2000             -0.25            0.25  0.1382  ok
+    tilt  8000  20000  -2.25:-10.75:log  0.25:-8.25:log  0.2993  ok
+
+    Tightest frequencies (Hz, dB)
+    band  frequency      gain     limit  margin
+    pass     2000.0   -0.1117   -0.2500  0.1382
+    tilt    20000.0  -10.4506  -10.7500  0.2993
+    tilt     8000.0   -1.8035   -2.2500  0.4464
+    tilt    12808.6   -4.6512   -4.1162  0.5349
+
+    Coefficients (multiply each by 2^-4)
+    3  10  3
+
+    """
+
+  expect_pass(mask, "--bits 5", report)
+}
+
+test "a slope that isn't met shows which limit is missed at each edge" with scenarios {
+  mask = "rate 8000\nband tilt 100 3400 0.25:-1 0.75:-0.5\n"
+  report = """
+    FAIL: the mask is not met by 1 tap of 2 bits
+
+    Margins (Hz, dB)
+    band  from    to   lowest    highest   margin
+    tilt   100  3400  0.25:-1  0.75:-0.5  -0.5000  FAIL
+
+    Tightest frequencies (Hz, dB)
+    band  frequency    gain    limit   margin
+    tilt    3400.00  0.0000  -0.5000  -0.5000
+    tilt     100.00  0.0000   0.2500  -0.2500
+
+    Coefficients (multiply each by 2^0)
+    1
+
+    """
+
+  expect_fail(mask, "--bits 2 --max-taps 1", report, too_few_taps(1))
 }
 
 test "slopes with equal ends give the report of flat limits" with scenarios {
   mask = "rate 48000\nband pass 0 5000 -0.25:-0.25 0.25\nband stop 8500 24000 none -80:-80:log\n"
   expect_pass(mask, "--bits 14", draft_report)
+}
+
+// ---- A steady level, with --unity ----
+
+test "--unity makes the coefficients add up to one, where they otherwise wouldn't" with scenarios {
+  mask = "rate 48000\nband pass 0 3000 -1 1\nband stop 15000 24000 none -26\n"
+  unity = """
+    PASS: the mask is met by 5 taps of 5 bits
+
+    Margins (Hz, dB)
+    band   from     to  lowest  highest  margin
+    pass      0   3000      -1        1  0.1523  ok
+    stop  15000  24000    none      -26  1.6042  ok
+
+    Tightest frequencies (Hz, dB)
+    band  frequency      gain  margin
+    pass     3000.0   -0.8476  0.1523
+    stop    17575.2  -27.6042  1.6042
+
+    Coefficients (multiply each by 2^-5)
+    3  8  10  8  3
+
+    """
+
+  expect_pass(mask, "--bits 5 --max-taps 5 --unity", unity)
+  expect_pass(mask, "--bits 5 --max-taps 5", five_tap_report)
+}
+
+test "--unity works under a slope, and takes no value" with scenarios {
+  mask = "rate 48000\nband tilt 0 12000 -1:-5 1:-2.5\nband stop 21000 24000 none -10\n"
+  report = """
+    PASS: the mask is met by 3 taps of 5 bits
+
+    Margins (Hz, dB)
+    band   from     to  lowest  highest  margin
+    tilt      0  12000   -1:-5   1:-2.5  0.2413  ok
+    stop  21000  24000    none      -10  1.1020  ok
+
+    Tightest frequencies (Hz, dB)
+    band  frequency      gain     limit  margin
+    tilt     5179.7   -0.7521   -0.5107  0.2413
+    tilt    12000.0   -4.0824   -5.0000  0.9176
+    stop    21000.0  -11.1021  -10.0000  1.1020
+
+    Coefficients (multiply each by 2^-4)
+    3  10  3
+
+    """
+
+  with_tool(() => {
+    expect run_command("--unity - --bits 5 --max-taps 3", input: mask)
+      == CommandResult { stdout: report }
+    expect run_command("--unity=1 -", input: mask).exit_code == 2
+  })
+}
+
+test "--unity holds where no band covers 0 Hz" with scenarios {
+  mask = "rate 48000\nband pass 1000 6000 -1 0.5\nband stop 20000 24000 none -15\n"
+  report = """
+    PASS: the mask is met by 5 taps of 5 bits
+
+    Margins (Hz, dB)
+    band   from     to  lowest  highest  margin
+    pass   1000   6000      -1      0.5  0.5001  ok
+    stop  20000  24000    none      -15  2.7554  ok
+
+    Tightest frequencies (Hz, dB)
+    band  frequency      gain  margin
+    pass     1000.0   -0.0002  0.5001
+    stop    20000.0  -17.7555  2.7554
+
+    Coefficients (multiply each by 2^-4)
+    -1  4  10  4  -1
+
+    """
+
+  expect_pass(mask, "--bits 5 --max-taps 5 --unity", report)
+}
+
+test "with --unity, a filter that fails adds up to one too" with scenarios {
+  report = """
+    FAIL: the mask is not met by 20 taps of 12 bits
+
+    Margins (Hz, dB)
+    band   from     to  lowest  highest    margin
+    pass      0   8000    -0.1      0.1   -0.5197  FAIL
+    stop  12000  24000    none      -60  -15.5443  FAIL
+
+    Tightest frequencies (Hz, dB)
+    band  frequency      gain    margin
+    pass     8000.0   -0.6196   -0.5197
+    pass     3898.4   -0.5791   -0.4792
+    pass     6687.5    0.5512   -0.4512
+    stop    14184.4  -44.4558  -15.5443
+    stop    18309.4  -44.7126  -15.2875
+    stop    12628.1  -44.7401  -15.2600
+
+    Coefficients (multiply each by 2^-12)
+    -43   -47    41  158  113  -147  -324   -8
+    796  1509  1509  796   -8  -324  -147  113
+    158    41   -47  -43
+
+    """
+
+  expect_fail(lowpass, "--unity --bits 12 --max-taps 20", report, too_few_taps(20))
+}
+
+test "--unity is refused for the first band that leaves no room around 0 dB" with scenarios {
+  (bands, name) = each(
+    ("band pass 8000 24000 -1 1\nband rumble 0 2000 none -40\nband hum 0 100 none -60", "rumble"),
+    ("band pass 0 8000 -1 1\nband cap 0 24000 none 0\nband stop 12000 24000 none -40", "cap"),
+    ("band shelf 0 8000 0:-6 1:-4\nband stop 12000 24000 none -40", "shelf"),
+  )
+
+  message = "--unity needs room around 0 dB at 0 Hz, and band {name} leaves none"
+  expect_refusal(bands, message, options: "--unity")
+}
+
+test "a mask that's refused without --unity gets the same message with it" with scenarios {
+  bands = each(
+    "band stop 12000 24000 none -40",
+    "band stop 0 24000 none -40",
+    "band stop 0 100 none -40\nband pass 50 8000 -1 1",
+    "band stop 0 100 none -40\nband pass 8000 25000 -1 1",
+    "band stop 0 100 none -40\nband pass",
+  )
+
+  with_tool(() => {
+    usual = run_command("-", input: "rate 48000\n{bands}")
+    expect usual.exit_code == 2 and run_command("- --unity", input: "rate 48000\n{bands}") == usual
+  })
+}
+
+// ---- The length limit ----
+
+test "a limit of the length that the default finds gives the same report" with scenarios {
+  expect_pass(draft, each("--bits 14", "--bits 14 --max-taps 44"), draft_report)
 }
 
 test "a highpass is found at its own length in a short word" with scenarios {
@@ -241,7 +587,9 @@ test "a long filter is found at its own length" with scenarios {
   expect_pass(mask, "--bits 16 --max-taps 108", report)
 }
 
-test "one tap under that length fails, with the closest attempt within the limit" with scenarios {
+// ---- What a FAIL prints ----
+
+test "one tap under the default's length fails, with the closest attempt" with scenarios {
   report = """
     FAIL: the mask is not met by 43 taps of 14 bits
 
@@ -301,269 +649,6 @@ test "a limit that nothing fits before rounding fails, with the closest attempt"
   expect_fail(draft, "--bits 14 --max-taps 30", report, too_few_taps(30))
 }
 
-test "a report shows slopes, and the nearer limit at each tightest frequency" with scenarios {
-  mask = """
-    rate 48000
-    band pass 0 4000 -0.5 0.25
-    band skirt 8000 20000 -2.5:-11.5 -0.5:-9
-    band top 20000 24000 none -10:-11.5
-    """
-
-  report = """
-    PASS: the mask is met by 3 taps of 5 bits
-
-    Margins (Hz, dB)
-    band    from     to      lowest    highest  margin
-    pass       0   4000        -0.5       0.25  0.0522  ok
-    skirt   8000  20000  -2.5:-11.5    -0.5:-9  0.6964  ok
-    top    20000  24000        none  -10:-11.5  0.4506  ok
-
-    Tightest frequencies (Hz, dB)
-    band   frequency      gain     limit  margin
-    pass      4000.0   -0.4477   -0.5000  0.0522
-    pass         0.0    0.0000    0.2500  0.2500
-    skirt     8000.0   -1.8035   -2.5000  0.6964
-    skirt    12500.0   -4.4301   -3.6875  0.7426
-    skirt    19578.1  -10.1424  -11.1836  1.0411
-    top      20000.0  -10.4506  -10.0000  0.4506
-    top      24000.0  -12.0412  -11.5000  0.5411
-
-    Coefficients (multiply each by 2^-4)
-    3  10  3
-
-    """
-
-  expect_pass(mask, "--bits 5", report)
-}
-
-test "a report shows log slopes" with scenarios {
-  mask = """
-    rate 48000
-    band pass 0 2000 -0.25 0.25
-    band tilt 8000 20000 -2.25:-10.75:log 0.25:-8.25:log
-    """
-
-  report = """
-    PASS: the mask is met by 3 taps of 5 bits
-
-    Margins (Hz, dB)
-    band  from     to            lowest         highest  margin
-    pass     0   2000             -0.25            0.25  0.1382  ok
-    tilt  8000  20000  -2.25:-10.75:log  0.25:-8.25:log  0.2993  ok
-
-    Tightest frequencies (Hz, dB)
-    band  frequency      gain     limit  margin
-    pass     2000.0   -0.1117   -0.2500  0.1382
-    tilt    20000.0  -10.4506  -10.7500  0.2993
-    tilt     8000.0   -1.8035   -2.2500  0.4464
-    tilt    12808.6   -4.6512   -4.1162  0.5349
-
-    Coefficients (multiply each by 2^-4)
-    3  10  3
-
-    """
-
-  expect_pass(mask, "--bits 5", report)
-}
-
-test "a slope that isn't met shows which limit is missed at each edge" with scenarios {
-  mask = "rate 8000\nband tilt 100 3400 0.25:-1 0.75:-0.5\n"
-  report = """
-    FAIL: the mask is not met by 1 tap of 2 bits
-
-    Margins (Hz, dB)
-    band  from    to   lowest    highest   margin
-    tilt   100  3400  0.25:-1  0.75:-0.5  -0.5000  FAIL
-
-    Tightest frequencies (Hz, dB)
-    band  frequency    gain    limit   margin
-    tilt    3400.00  0.0000  -0.5000  -0.5000
-    tilt     100.00  0.0000   0.2500  -0.2500
-
-    Coefficients (multiply each by 2^0)
-    1
-
-    """
-
-  expect_fail(mask, "--bits 2 --max-taps 1", report, too_few_taps(1))
-}
-
-test "a slope that clashes is refused at its worst, with both limits there" with scenarios {
-  expect_refusal(
-    "band need 1000 16000 -20:0:log 6\nband cap 1000 16000 none -15:1\n",
-    "the mask leaves no room at 6762.6 Hz: band need needs at least -6.2121 dB, "
-      + "and band cap allows at most -8.8532 dB",
-  )
-}
-
-test "a slope that clashes with a flat limit is refused in the same form" with scenarios {
-  expect_refusal(
-    "band pass 0 9000 -10 1\nband skirt 8000 12000 none 0:-40\n",
-    "the mask leaves no room at 9000.0 Hz: band pass needs at least -10.0000 dB, "
-      + "and band skirt allows at most -10.0000 dB",
-  )
-}
-
-test "a log slope from 0 Hz is refused" with scenarios {
-  expect_refusal(
-    "band tilt 0 8000 -1:-7:log 1\n",
-    "line 2: a `log` slope needs a band that starts above 0 Hz",
-  )
-}
-
-test "a slope at a single frequency is refused" with scenarios {
-  expect_refusal(
-    "band pass 0 8000 -1 1\nband tone 12000 12000 none -20:-30\n",
-    "line 3: a slope needs a band whose edges differ",
-  )
-}
-
-test "the help describes slopes" with scenarios {
-  with_tool(() => {
-    help = run_command("--help").stdout
-    expect help.contains("`A:B`") and help.contains("`A:B:log`")
-  })
-}
-
-test "--unity makes the coefficients add up to one, where they otherwise wouldn't" with scenarios {
-  mask = "rate 48000\nband pass 0 3000 -1 1\nband stop 15000 24000 none -26\n"
-  unity = """
-    PASS: the mask is met by 5 taps of 5 bits
-
-    Margins (Hz, dB)
-    band   from     to  lowest  highest  margin
-    pass      0   3000      -1        1  0.1523  ok
-    stop  15000  24000    none      -26  1.6042  ok
-
-    Tightest frequencies (Hz, dB)
-    band  frequency      gain  margin
-    pass     3000.0   -0.8476  0.1523
-    stop    17575.2  -27.6042  1.6042
-
-    Coefficients (multiply each by 2^-5)
-    3  8  10  8  3
-
-    """
-
-  expect_pass(mask, "--bits 5 --max-taps 5 --unity", unity)
-  expect_pass(mask, "--bits 5 --max-taps 5", five_tap_report)
-}
-
-test "--unity works under a slope, and takes no value" with scenarios {
-  mask = "rate 48000\nband tilt 0 12000 -1:-5 1:-2.5\nband stop 21000 24000 none -10\n"
-  report = """
-    PASS: the mask is met by 3 taps of 5 bits
-
-    Margins (Hz, dB)
-    band   from     to  lowest  highest  margin
-    tilt      0  12000   -1:-5   1:-2.5  0.2413  ok
-    stop  21000  24000    none      -10  1.1020  ok
-
-    Tightest frequencies (Hz, dB)
-    band  frequency      gain     limit  margin
-    tilt     5179.7   -0.7521   -0.5107  0.2413
-    tilt    12000.0   -4.0824   -5.0000  0.9176
-    stop    21000.0  -11.1021  -10.0000  1.1020
-
-    Coefficients (multiply each by 2^-4)
-    3  10  3
-
-    """
-
-  with_tool(() => {
-    expect run_command("--unity - --bits 5 --max-taps 3", input: mask)
-      == CommandResult { stdout: report }
-    expect run_command("--unity=1 -", input: mask).exit_code == 2
-  })
-}
-
-test "--unity holds where no band covers 0 Hz" with scenarios {
-  mask = "rate 48000\nband pass 1000 6000 -1 0.5\nband stop 20000 24000 none -15\n"
-  report = """
-    PASS: the mask is met by 5 taps of 5 bits
-
-    Margins (Hz, dB)
-    band   from     to  lowest  highest  margin
-    pass   1000   6000      -1      0.5  0.5001  ok
-    stop  20000  24000    none      -15  2.7554  ok
-
-    Tightest frequencies (Hz, dB)
-    band  frequency      gain  margin
-    pass     1000.0   -0.0002  0.5001
-    stop    20000.0  -17.7555  2.7554
-
-    Coefficients (multiply each by 2^-4)
-    -1  4  10  4  -1
-
-    """
-
-  expect_pass(mask, "--bits 5 --max-taps 5 --unity", report)
-}
-
-test "--unity is refused for the first band that leaves no room around 0 dB" with scenarios {
-  (bands, name) = each(
-    ("band pass 8000 24000 -1 1\nband rumble 0 2000 none -40\nband hum 0 100 none -60", "rumble"),
-    ("band pass 0 8000 -1 1\nband cap 0 24000 none 0\nband stop 12000 24000 none -40", "cap"),
-    ("band shelf 0 8000 0:-6 1:-4\nband stop 12000 24000 none -40", "shelf"),
-  )
-
-  message = "--unity needs room around 0 dB at 0 Hz, and band {name} leaves none"
-  expect_refusal(bands, message, options: "--unity")
-}
-
-test "a mask that's refused without --unity gets the same message with it" with scenarios {
-  bands = each(
-    "band stop 12000 24000 none -40",
-    "band stop 0 24000 none -40",
-    "band stop 0 100 none -40\nband pass 50 8000 -1 1",
-    "band stop 0 100 none -40\nband pass 8000 25000 -1 1",
-    "band stop 0 100 none -40\nband pass",
-  )
-
-  with_tool(() => {
-    usual = run_command("-", input: "rate 48000\n{bands}")
-    expect usual.exit_code == 2 and run_command("- --unity", input: "rate 48000\n{bands}") == usual
-  })
-}
-
-test "the help describes --unity" with scenarios {
-  with_tool(() => {
-    expect run_command("--help").stdout.contains("--unity       make the gain at 0 Hz exactly 0 dB")
-  })
-}
-
-test "a lone carriage return ends a comment, so the band after it is judged" with scenarios {
-  mask = "rate 48000\nband pass 0 8000 -0.1 0.1 # flat\rband stop 12000 24000 none -60"
-  with_tool(() => {
-    result = run_command("-", input: mask)
-    expect result.stdout.starts_with("PASS: the mask is met by 33 taps of 16 bits\n")
-    expect result == run_command("-", input: mask.replace("\r", "\n"))
-  })
-}
-
-test "carriage returns can end some of a mask's lines, or all of them" with scenarios {
-  mask = each(
-    "rate 48000\nband pass 0 3000 -1 1 # flat\rband stop 15000 24000 none -26\n",
-    "# draft\rrate 48000\r\rband pass 0 3000 -1 1\rband stop 15000 24000 none -26\r",
-  )
-
-  expect_pass(mask, "--bits 5 --max-taps 5", five_tap_report)
-}
-
-test "a band after a lone carriage return can contradict another" with scenarios {
-  expect_refusal(
-    "band pass 0 8000 -1 1 # flat\rband cap 4000 24000 none -40\n",
-    "the mask leaves no room from 4000 to 8000 Hz: band pass needs at least -1 dB, "
-      + "and band cap allows at most -40 dB",
-  )
-}
-
-test "a refusal counts lines by every kind of line end" with scenarios {
-  mask = "rate 48000\r\n# draft\r\rband pass 0 8000 -1 1\nband stop 12000 24000 none\r\n"
-  message = "line 5: expected `rate HZ` or `band NAME FROM TO LOWEST HIGHEST`"
-  expect_result(mask, "", refused(message))
-}
-
 test "a FAIL prints its closest attempt however faint, if it isn't all zeros" with scenarios {
   report = """
     FAIL: the mask is not met by 1 tap of 2 bits
@@ -586,105 +671,38 @@ test "a FAIL prints its closest attempt however faint, if it isn't all zeros" wi
   expect_fail(deep_stopband, "--bits 2 --max-taps 1", report, too_few_taps(1))
 }
 
-test "a pass that's over the hold keeps its report, and warns" with scenarios {
+test "a FAIL prints a plainly rounded design in place of zeros" with scenarios {
   report = """
-    PASS: the mask is met by 4 taps of 6 bits
+    FAIL: the mask is not met by 25 taps of 8 bits
 
     Margins (Hz, dB)
-    band  from    to     lowest    highest  margin
-    tilt  3500  4000  -6.1:-9.1  -5.9:-8.9  0.0118  ok
+    band  from     to  lowest  highest    margin
+    pass     0   6000      -3        3   -9.6456  FAIL
+    stop  8000  24000    none      -80  -41.6932  FAIL
 
     Tightest frequencies (Hz, dB)
-    band  frequency     gain    limit  margin
-    tilt     4000.0  -9.0882  -9.1000  0.0118
-    tilt     3761.2  -7.4795  -7.4674  0.0121
-    tilt     3500.0  -6.0760  -6.1000  0.0239
+    band  frequency      gain    margin
+    pass     6000.0  -12.6455   -9.6456
+    pass        0.0  -11.5146   -8.5147
+    pass     2976.6    5.4448   -2.4448
+    stop    11126.5  -38.3068  -41.6932
+    stop    15872.5  -42.0821  -37.9179
+    stop    20783.5  -44.4297  -35.5703
 
-    Coefficients (multiply each by 2^-4)
-    19  -11  -11  19
+    Coefficients (multiply each by 2^-8)
+    -1   -4   -9  -16  -24  -30  -29  -20
+    -2   22   46   65   72   65   46   22
+    -2  -20  -29  -30  -24  -16   -9   -4
+    -1
 
     """
 
-  expect_pass(narrow_tilt, "--bits 6 --max-taps 4", report, warning("9.8", "15171.9", "0.1"))
+  expect_fail(deep_stopband, "--bits 8 --max-taps 30", report, too_few_taps(30))
 }
 
-test "a pass with --unity warns too, even of half the sample rate" with scenarios {
-  report = """
-    PASS: the mask is met by 5 taps of 5 bits
+// ---- The cap on loose ceilings, and the hold where no band applies ----
 
-    Margins (Hz, dB)
-    band  from     to  lowest  highest  margin
-    tilt  7000  11500   -4:-1     -2:1  0.1498  ok
-
-    Tightest frequencies (Hz, dB)
-    band  frequency     gain    limit  margin
-    tilt    10036.6  -1.8257  -1.9756  0.1498
-    tilt     7000.0  -2.3628  -2.0000  0.3628
-
-    Coefficients (multiply each by 2^-3)
-    2  -4  12  -4  2
-
-    """
-
-  mask = "rate 48000\nband tilt 7000 11500 -4:-1 -2:1\n"
-  expect_pass(mask, "--unity --bits 5 --max-taps 5", report, warning("9.5", "24000.0", "7.0"))
-}
-
-test "a pass that keeps to the hold has no warning" with scenarios {
-  report = """
-    PASS: the mask is met by 10 taps of 6 bits
-
-    Margins (Hz, dB)
-    band  from    to     lowest    highest  margin
-    tilt  3500  4000  -6.1:-9.1  -5.9:-8.9  0.0042  ok
-
-    Tightest frequencies (Hz, dB)
-    band  frequency     gain    limit  margin
-    tilt     3778.8  -7.5771  -7.5729  0.0042
-    tilt     3500.0  -6.0825  -6.1000  0.0175
-    tilt     4000.0  -9.0452  -9.1000  0.0548
-
-    Coefficients (multiply each by 2^-6)
-    -9  23  7  6  5  5  6  7
-    23  -9
-
-    """
-
-  expect_pass(narrow_tilt, "--bits 6", report)
-}
-
-test "with no options, the word has 16 bits" with scenarios {
-  report = """
-    PASS: the mask is met by 33 taps of 16 bits
-
-    Margins (Hz, dB)
-    band   from     to  lowest  highest  margin
-    pass      0   8000    -0.1      0.1  0.0011  ok
-    stop  12000  24000    none      -60  0.1009  ok
-
-    Tightest frequencies (Hz, dB)
-    band  frequency      gain  margin
-    pass     4801.1    0.0988  0.0011
-    pass     3227.3   -0.0987  0.0012
-    pass     7477.3    0.0979  0.0020
-    stop    15505.7  -60.1010  0.1009
-    stop    19664.8  -60.1052  0.1051
-    stop    12312.5  -60.1180  0.1179
-
-    Coefficients (multiply each by 2^-16)
-       32   -138  -392   -305    326    771    76  -1218
-    -1086   1129  2645    202  -4387  -4045  5764  19790
-    26480  19790  5764  -4045  -4387    202  2645   1129
-    -1086  -1218    76    771    326   -305  -392   -138
-       32
-
-    """
-
-  expect_pass(lowpass, "", report)
-}
-
-test "a loose ceiling on a passband is lowered for the design, and judged as written"
-    with scenarios {
+test "a loose ceiling is lowered for the design, and judged as written" with scenarios {
   mask = "rate 48000\nband pass 0 7200 -1 200\nband stop 14400 24000 none -40\n"
   report = """
     PASS: the mask is met by 9 taps of 16 bits
@@ -745,61 +763,71 @@ test "a band over all frequencies lifts the hold" with scenarios {
   expect_pass(mask, "--bits 24", report)
 }
 
-test "with --unity, a filter that fails adds up to one too" with scenarios {
+test "a pass that keeps to the hold has no warning" with scenarios {
   report = """
-    FAIL: the mask is not met by 20 taps of 12 bits
+    PASS: the mask is met by 10 taps of 6 bits
 
     Margins (Hz, dB)
-    band   from     to  lowest  highest    margin
-    pass      0   8000    -0.1      0.1   -0.5197  FAIL
-    stop  12000  24000    none      -60  -15.5443  FAIL
+    band  from    to     lowest    highest  margin
+    tilt  3500  4000  -6.1:-9.1  -5.9:-8.9  0.0042  ok
 
     Tightest frequencies (Hz, dB)
-    band  frequency      gain    margin
-    pass     8000.0   -0.6196   -0.5197
-    pass     3898.4   -0.5791   -0.4792
-    pass     6687.5    0.5512   -0.4512
-    stop    14184.4  -44.4558  -15.5443
-    stop    18309.4  -44.7126  -15.2875
-    stop    12628.1  -44.7401  -15.2600
+    band  frequency     gain    limit  margin
+    tilt     3778.8  -7.5771  -7.5729  0.0042
+    tilt     3500.0  -6.0825  -6.1000  0.0175
+    tilt     4000.0  -9.0452  -9.1000  0.0548
 
-    Coefficients (multiply each by 2^-12)
-    -43   -47    41  158  113  -147  -324   -8
-    796  1509  1509  796   -8  -324  -147  113
-    158    41   -47  -43
+    Coefficients (multiply each by 2^-6)
+    -9  23  7  6  5  5  6  7
+    23  -9
 
     """
 
-  expect_fail(lowpass, "--unity --bits 12 --max-taps 20", report, too_few_taps(20))
+  expect_pass(narrow_tilt, "--bits 6", report)
 }
 
-test "a FAIL prints a plainly rounded design in place of zeros" with scenarios {
+test "a pass that's over the hold keeps its report, and warns" with scenarios {
   report = """
-    FAIL: the mask is not met by 25 taps of 8 bits
+    PASS: the mask is met by 4 taps of 6 bits
 
     Margins (Hz, dB)
-    band  from     to  lowest  highest    margin
-    pass     0   6000      -3        3   -9.6456  FAIL
-    stop  8000  24000    none      -80  -41.6932  FAIL
+    band  from    to     lowest    highest  margin
+    tilt  3500  4000  -6.1:-9.1  -5.9:-8.9  0.0118  ok
 
     Tightest frequencies (Hz, dB)
-    band  frequency      gain    margin
-    pass     6000.0  -12.6455   -9.6456
-    pass        0.0  -11.5146   -8.5147
-    pass     2976.6    5.4448   -2.4448
-    stop    11126.5  -38.3068  -41.6932
-    stop    15872.5  -42.0821  -37.9179
-    stop    20783.5  -44.4297  -35.5703
+    band  frequency     gain    limit  margin
+    tilt     4000.0  -9.0882  -9.1000  0.0118
+    tilt     3761.2  -7.4795  -7.4674  0.0121
+    tilt     3500.0  -6.0760  -6.1000  0.0239
 
-    Coefficients (multiply each by 2^-8)
-    -1   -4   -9  -16  -24  -30  -29  -20
-    -2   22   46   65   72   65   46   22
-    -2  -20  -29  -30  -24  -16   -9   -4
-    -1
+    Coefficients (multiply each by 2^-4)
+    19  -11  -11  19
 
     """
 
-  expect_fail(deep_stopband, "--bits 8 --max-taps 30", report, too_few_taps(30))
+  expect_pass(narrow_tilt, "--bits 6 --max-taps 4", report, warning("9.8", "15171.9", "0.1"))
+}
+
+test "a pass with --unity warns too, even of half the sample rate" with scenarios {
+  report = """
+    PASS: the mask is met by 5 taps of 5 bits
+
+    Margins (Hz, dB)
+    band  from     to  lowest  highest  margin
+    tilt  7000  11500   -4:-1     -2:1  0.1498  ok
+
+    Tightest frequencies (Hz, dB)
+    band  frequency     gain    limit  margin
+    tilt    10036.6  -1.8257  -1.9756  0.1498
+    tilt     7000.0  -2.3628  -2.0000  0.3628
+
+    Coefficients (multiply each by 2^-3)
+    2  -4  12  -4  2
+
+    """
+
+  mask = "rate 48000\nband tilt 7000 11500 -4:-1 -2:1\n"
+  expect_pass(mask, "--unity --bits 5 --max-taps 5", report, warning("9.5", "24000.0", "7.0"))
 }
 
 test "the hold follows the highest limit below 0 dB too" with scenarios {
@@ -822,17 +850,4 @@ test "the hold follows the highest limit below 0 dB too" with scenarios {
     """
 
   expect_pass(mask, "--bits 5 --max-taps 3", report, warning("-3.5", "24000.0", "-5.5"))
-}
-
-test "a passband and a stopband that share an edge are refused at that frequency" with scenarios {
-  expect_refusal(
-    "band pass 0 8000 -1 1\nband stop 8000 24000 none -40\n",
-    "the mask leaves no room at 8000 Hz: band pass needs at least -1 dB, "
-      + "and band stop allows at most -40 dB",
-  )
-}
-
-test "a band that only ends above half the sample rate is refused" with scenarios {
-  mask = "rate 44100\nband pass 0 8000 -0.1 0.1\nband stop 12000 24000 none -60\n"
-  expect_result(mask, "", refused("band stop ends above half the sample rate"))
 }
