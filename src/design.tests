@@ -2,7 +2,7 @@ import math { pi, tau }
 import random
 import ./band { Band }
 import ./filter { Filter }
-import ./limit { Limit, Scale }
+import ./limit { Decibels, Limit, Scale }
 import ./samples {
   line, log_line, lowpass, passband, random_mask, random_sloped_mask, random_unity_mask, shaped,
   staircase, stopband,
@@ -83,15 +83,22 @@ type Depth = Int where 20 <= it <= 90
 
 // Dolph and Chebyshev showed that a filter of n + 1 taps, with a gain of 1 at 0 Hz, can stay under
 // 1 / cosh(n * acosh(1 / cos(pi * edge))) from an edge onward, and that none can stay lower.
-test "the filter is as short as theory allows" (length: KnownLength, depth: Depth) {
+// This mask has its edge where that takes just `length` taps.
+fn chebyshev_mask(length: KnownLength, depth: Depth, floor: Decibels) -> Mask {
   needed_order = F64(length) - 1.5
   ratio = 10.0.pow(F64(depth) / 20.0)
   edge = (1.0 / (ratio.acosh() / needed_order).cosh()).acos() / pi
-  mask = Mask(1.0, [passband(0.0, 0.0, 0.0, 1.0), stopband(edge, 0.5, -F64(depth))])
+  Mask(1.0, [passband(0.0, 0.0, floor, 1.0), stopband(edge, 0.5, -F64(depth))])
+}
 
+fn expect_shortest(mask: Mask, length: KnownLength) {
   verdict = fit(mask, 24, each(length, 255)).verdict
   expect verdict.passes() and verdict.filter.taps.size == length
   expect not fit(mask, 24, length - 1).verdict.passes()
+}
+
+test "the filter is as short as theory allows" (length: KnownLength, depth: Depth) {
+  expect_shortest(chebyshev_mask(length, depth, floor: 0.0), length)
 }
 
 // A windowed filter, which owes nothing to the design. From 0 up, each cutoff turns it off or on.
@@ -269,13 +276,21 @@ test "the default's filter is given even where the limit's own search finds anot
 }
 
 // With the default lowered to a run's own limit, that run searches by itself.
-fn expect_default_pass_or_own_search(mask: Mask, bits: Bits, limit: Length, usual: Verdict) {
-  found = fit(mask, bits, limit, default_limit: low_default)
-  expect found.verdict.filter.taps.size <= limit
-  if usual.passes() and usual.filter.taps.size <= limit {
-    expect found.verdict == usual
-  } else {
-    expect found == fit(mask, bits, limit, default_limit: limit)
+fn own_search(mask: Mask, bits: Bits, limit: Length) -> Design {
+  fit(mask, bits, limit, default_limit: limit)
+}
+
+// Tries the length of the default's own filter as a limit, and any others that are given.
+fn expect_default_pass_or_own_search(mask: Mask, bits: Bits, other_limits: [Length] = []) {
+  usual = own_search(mask, bits, low_default).verdict
+  for limit in other_limits + [usual.filter.taps.size] {
+    found = fit(mask, bits, limit, default_limit: low_default)
+    expect found.verdict.filter.taps.size <= limit
+    if usual.passes() and usual.filter.taps.size <= limit {
+      expect found.verdict == usual
+    } else {
+      expect found == own_search(mask, bits, limit)
+    }
   }
 }
 
@@ -289,8 +304,7 @@ test "a limit gives the default's pass if it can, and else what its own search f
   limit: LowLimit,
 ) {
   mask = if seed % 2 == 0 { solved_mask(seed, 8).0 } else { random_mask(seed) }
-  usual = fit(mask, bits, low_default, default_limit: low_default).verdict
-  expect_default_pass_or_own_search(mask, bits, limit, usual)
+  expect_default_pass_or_own_search(mask, bits, [limit])
 }
 
 // Its bands are so close that the hold on the gain beyond them sets the length.
@@ -305,9 +319,7 @@ fn held_mask(seed: u64) -> Mask {
 }
 
 test "the default's pass is given even where the design finds no fit before rounding" (seed: u64) {
-  mask = held_mask(seed)
-  usual = fit(mask, 2, low_default, default_limit: low_default).verdict
-  expect_default_pass_or_own_search(mask, 2, usual.filter.taps.size, usual)
+  expect_default_pass_or_own_search(held_mask(seed), 2)
 }
 
 test "a limit gives the default's pass on a sloped mask too" (
@@ -315,9 +327,7 @@ test "a limit gives the default's pass on a sloped mask too" (
   bits: TinyBits,
   limit: LowLimit,
 ) {
-  (mask, _) = solved_sloped_mask(seed, 8)
-  usual = fit(mask, bits, low_default, default_limit: low_default).verdict
-  expect_default_pass_or_own_search(mask, bits, each(limit, usual.filter.taps.size), usual)
+  expect_default_pass_or_own_search(solved_sloped_mask(seed, 8).0, bits, [limit])
 }
 
 // Each transition gets a ceiling that runs from one band's to the next, lifted to clear the filter.
@@ -384,7 +394,7 @@ test "with unity, every filter adds up to one, and passes if its length fits wit
   bits: TinyBits,
   limit: LowLimit,
 ) {
-  design = fit(random_unity_mask(seed), each(bits, 53), limit, default_limit: limit)
+  design = own_search(random_unity_mask(seed), each(bits, 53), limit)
   filter = design.verdict.filter
   expect filter.taps.sum() == 1 << filter.shift
   if filter.bits == 53 and design.unrounded_length is some(length) {
@@ -395,13 +405,7 @@ test "with unity, every filter adds up to one, and passes if its length fits wit
 // The bound of Dolph and Chebyshev is for a gain of exactly 1 at 0 Hz, so the room there is no
 // help.
 test "with unity, the filter is as short as theory allows" (length: KnownLength, depth: Depth) {
-  ratio = 10.0.pow(F64(depth) / 20.0)
-  edge = (1.0 / (ratio.acosh() / (F64(length) - 1.5)).cosh()).acos() / pi
-  mask = Mask(1.0, [passband(0.0, 0.0, -20.0, 1.0), stopband(edge, 0.5, -F64(depth))]).with_unity()
-
-  verdict = fit(mask, 24, each(length, 255)).verdict
-  expect verdict.passes() and verdict.filter.taps.size == length
-  expect not fit(mask, 24, length - 1).verdict.passes()
+  expect_shortest(chebyshev_mask(length, depth, floor: -20.0).with_unity(), length)
 }
 
 // A lowpass mask that may start above 0 Hz, and a filter that meets it and adds up to one.
@@ -431,8 +435,7 @@ test "a limit gives the default's pass with unity too" (
   limit: LowLimit,
 ) {
   mask = if seed % 2 == 0 { solved_unity_mask(seed, 8).0 } else { random_unity_mask(seed) }
-  usual = fit(mask, bits, low_default, default_limit: low_default).verdict
-  expect_default_pass_or_own_search(mask, bits, each(limit, usual.filter.taps.size), usual)
+  expect_default_pass_or_own_search(mask, bits, [limit])
 }
 
 test "where the word is too small for a stopband, that's the band that fails" {
