@@ -1,12 +1,24 @@
-import math { pi, tau }
+import math { pi }
 import random
 import ./band { Band }
 import ./filter { Filter }
-import ./limit { Decibels, Limit, Scale }
+import ./known_filters { solved_mask, solved_sloped_mask, solved_unity_mask }
+import ./limit { Decibels, Limit }
 import ./samples {
   line, log_line, lowpass, passband, random_mask, random_sloped_mask, random_unity_mask, shaped,
   staircase, stopband,
 }
+
+const low_default = 32  // It stands in for the default limit, to save time.
+type TinyBits = Bits where it <= 9
+type LowLimit = Length where it <= low_default
+
+// With the default lowered to a run's own limit, that run searches by itself.
+fn own_search(mask: Mask, bits: Bits, limit: Length) -> Design {
+  fit(mask, bits, limit, default_limit: limit)
+}
+
+// ---- A length that fits before rounding passes in a long word ----
 
 test "with bits to spare, rounding costs no taps" {
   design = fit(each(lowpass(), staircase()), each(24, 53), 255)
@@ -47,10 +59,40 @@ test "a steep log slope hides no crest from the design near 0 Hz" {
   expect design.verdict.passes() and design.unrounded_length == design.verdict.filter.taps.size
 }
 
-test "a short word is made up for with more taps" {
-  design = fit(lowpass(), 12, 60)
-  expect design.verdict.passes()
-  expect design.unrounded_length is some(length) and length < design.verdict.filter.taps.size
+test "a ceiling over a flat passband and its slopes doesn't make a long word fail" {
+  mask = Mask(2.0, [
+    passband(0.0, 0.189, -0.01, 0.01),
+    stopband(0.41, 0.649, -36.0),
+    passband(0.691, 0.983, -0.01, 0.01),
+    stopband(0.0, 1.0, 0.01),
+  ])
+
+  expect fit(mask, each(24, 53), 120).verdict.passes()
+}
+
+test "with unity, every filter adds up to one, and passes if its length fits with bits to spare" (
+  seed: u64,
+  bits: TinyBits,
+  limit: LowLimit,
+) {
+  design = own_search(random_unity_mask(seed), each(bits, 53), limit)
+  filter = design.verdict.filter
+  expect filter.taps.sum() == 1 << filter.shift
+  if filter.bits == 53 and design.unrounded_length is some(length) {
+    expect design.verdict.passes() and filter.taps.size == length
+  }
+}
+
+test "limits that are a hair apart still get a verdict" {
+  expect fit(Mask(2.0, [passband(0.5, 1.0, -1e-20, 0.0)]), 8, 10).verdict.passes()
+}
+
+// ---- The filter is short ----
+
+test "a flat mask takes one tap, at any gain" {
+  floor = each(-200.0, 0.0, 199.0)
+  verdict = fit(Mask(2.0, [passband(0.0, 1.0, floor, floor + 1.0)]), 8, 255).verdict
+  expect verdict.passes() and verdict.filter.taps.size == 1
 }
 
 test "a highpass has an odd length" {
@@ -60,22 +102,10 @@ test "a highpass has an odd length" {
   expect verdict.passes() and verdict.filter.taps.size % 2 == 1
 }
 
-test "a flat mask takes one tap, at any gain" {
-  floor = each(-200.0, 0.0, 199.0)
-  verdict = fit(Mask(2.0, [passband(0.0, 1.0, floor, floor + 1.0)]), 8, 255).verdict
-  expect verdict.passes() and verdict.filter.taps.size == 1
-}
-
-test "too few taps and too few bits both fail, and are told apart" {
-  short = fit(lowpass(), 16, each(1, 2, 20))
-  expect not short.verdict.passes() and short.unrounded_length is none
-
-  coarse = fit(lowpass(), 2, 40, default_limit: 48)
-  expect not coarse.verdict.passes() and coarse.unrounded_length is not none
-}
-
-test "limits that are a hair apart still get a verdict" {
-  expect fit(Mask(2.0, [passband(0.5, 1.0, -1e-20, 0.0)]), 8, 10).verdict.passes()
+test "a short word is made up for with more taps" {
+  design = fit(lowpass(), 12, 60)
+  expect design.verdict.passes()
+  expect design.unrounded_length is some(length) and length < design.verdict.filter.taps.size
 }
 
 type KnownLength = Int where 2 <= it <= 60
@@ -101,72 +131,57 @@ test "the filter is as short as theory allows" (length: KnownLength, depth: Dept
   expect_shortest(chebyshev_mask(length, depth, floor: 0.0), length)
 }
 
-// A windowed filter, which owes nothing to the design. From 0 up, each cutoff turns it off or on.
-fn windowed_filter(cutoffs: [F64], ends_on: Bool, length: Length, bits: Bits) -> Filter {
-  half = List.filled_by((length + 1) / 2, i => {
-    distance = F64(i) + if length % 2 == 0 { 0.5 } else { 0.0 }
-    var tap = if ends_on and distance == 0.0 { 1.0 } else { 0.0 }
-    var sign = if ends_on { -1.0 } else { 1.0 }
-    for cutoff in reverse cutoffs {
-      tap += sign
-        * if distance == 0.0 {
-          2.0 * cutoff
-        } else {
-          (tau * cutoff * distance).sin() / (pi * distance)
-        }
-
-      sign = -sign
-    }
-
-    window = 0.6 + 0.4 * (tau * distance / F64(length)).cos()
-    (tap * window).ldexp(bits - 1).round().to_int() else panic("a tap is under 1")
-  })
-
-  expect half.all(tap => filter.fits_word(tap, bits))
-  Filter.mirrored(half, length, bits, bits - 1)
+// The bound of Dolph and Chebyshev is for a gain of exactly 1 at 0 Hz, so the room there is no
+// help.
+test "with unity, the filter is as short as theory allows" (length: KnownLength, depth: Depth) {
+  expect_shortest(chebyshev_mask(length, depth, floor: -20.0).with_unity(), length)
 }
 
-// A band that the filter meets, with 5% more room than it needs.
-fn band_around(known: Filter, from: F64, to: F64, is_on: Bool) -> Band {
-  gains = List.filled_by(501, i => known.gain(from + (to - from) * F64(i) / 500.0))
-  lowest = gains.min() else panic("there are gains")
-  highest = gains.max() else panic("there are gains")
-  if not is_on { return stopband(from, to, highest + 0.4) }
-  spare = 0.025 * (highest - lowest)
-  passband(from, to, lowest - spare, highest + spare)
+test "a skirt of slopes takes at most 35 taps" {
+  mask = Mask(80e6, [
+    passband(0.0, 8.3e6, -1.0, 0.0),
+    stopband(8.3e6, 9e6, 0.0),
+    shaped(9e6, 11e6, none, line(0.0, -20.0)),
+    shaped(11e6, 20e6, none, line(-20.0, -28.0)),
+    shaped(20e6, 30e6, none, line(-28.0, -40.0)),
+    stopband(30e6, 40e6, -40.0),
+  ])
+
+  verdict = fit(mask, 24, 255).verdict
+  expect verdict.passes() and verdict.filter.taps.size <= 35
+  expect fit(mask, 24, verdict.filter.taps.size).verdict == verdict
 }
 
-// A lowpass, highpass, bandpass or bandstop mask, and an integer filter that meets it.
-fn solved_mask(seed: u64, bits: Bits) -> (Mask, Filter) {
-  var rng = random.new(seed)
-  cutoffs: List<F64> = if rng.below(2) == 0 {
-    [0.13 + 0.24 * rng.float()]
-  } else {
-    [0.12 + 0.03 * rng.float(), 0.35 + 0.03 * rng.float()]
-  }
-
-  length = 17 + rng.below(24)
-  ends_on = length % 2 == 1 and rng.below(3) > 0
-  known = windowed_filter(cutoffs, ends_on, length, bits)
-
-  slope = (0.6 + rng.float()) / F64(length)
-  edges = [-slope] + cutoffs + [0.5 + slope]
-  bands = List.filled_by(cutoffs.size + 1, i => {
-    is_on = ends_on == ((cutoffs.size - i) % 2 == 0)
-    band_around(known, edges[i] + slope, min(edges[i + 1] - slope, 0.5), is_on)
-  })
-
-  (Mask(1.0, bands), known)
+test "a pink slope over two decades takes at most 145 taps" {
+  pink = shaped(200.0, 20000.0, log_line(-0.25, -20.25), log_line(0.25, -19.75))
+  verdict = fit(Mask(48000.0, [pink]), 24, 255).verdict
+  expect verdict.passes() and verdict.filter.taps.size <= 145
 }
+
+test "unity costs few taps when 0 dB is at or near a limit, even one that starts just above 0 Hz" {
+  (from, floor, ceiling) = each(
+    (0.0, -0.2, 1e-20),
+    (0.0, -1e-9, 0.2),
+    (0.01, -0.2, 0.0),
+    (0.01, 0.0, 0.2),
+    (50.0, 0.0, 0.2),
+  )
+
+  bands: List<Band> = [passband(from, 8000.0, floor, ceiling), stopband(12000.0, 24000.0, -60.0)]
+  verdict = fit(Mask(48000.0, bands).with_unity(), each(12, 16, 53), 255).verdict
+  expect verdict.passes() and verdict.filter.taps.size <= 36
+}
+
+// ---- A known filter is matched ----
+
+// The search isn't exhaustive, and in shorter words it does miss a known filter now and then.
+type RoomyBits = Bits where it >= 12
 
 fn expect_no_longer_than(known: Filter, mask: Mask) {
   expect judge(mask, known).passes()
   verdict = fit(mask, known.bits, 60).verdict
   expect verdict.passes() and verdict.filter.taps.size <= known.taps.size
 }
-
-// The search isn't exhaustive, and in shorter words it does miss a known filter now and then.
-type RoomyBits = Bits where it >= 12
 
 test "a mask that a known filter meets is met by one that's no longer" (
   seed: u64,
@@ -176,34 +191,25 @@ test "a mask that a known filter meets is met by one that's no longer" (
   expect_no_longer_than(known, mask)
 }
 
-test "a known filter is matched in a word of 8 bits too, on these masks" {
-  (mask, known) = solved_mask(u64(each(0..20)), 8)
+test "a sloped mask that a known filter meets is met by one that's no longer" (
+  seed: u64,
+  bits: RoomyBits,
+) {
+  (mask, known) = solved_sloped_mask(seed, bits)
   expect_no_longer_than(known, mask)
 }
 
-test "a failure returns the attempt with the least ripple" {
-  (bits, max_length) = each((5, 40), (7, 38), (16, 19), (16, 20))
-  design = fit(lowpass(), bits, max_length, default_limit: each(max_length, 48))
-  first = design.unrounded_length else (max_length - 1)
-  attempts = List.filled_by(max_length - first + 1, i => {
-    corridor = Corridor(Aim.as_written(lowpass()), first + i)
-    rounding.search(corridor, remez.minimize_ripple(corridor).free, bits)
-  })
-
-  best = attempts.min_by(attempt => attempt.ripple) else panic("there are attempts")
-  expect not design.verdict.passes() and design.verdict.filter == best.filter.without_end_zeros()
+test "a mask that a known unity filter meets is met by one that's no longer" (
+  seed: u64,
+  bits: RoomyBits,
+) {
+  (mask, known) = solved_unity_mask(seed, bits)
+  expect_no_longer_than(known, mask)
 }
 
-test "a loose ceiling on a passband doesn't make an easy mask fail" {
-  mask = Mask(2.0, [passband(0.0, 0.3, -1.0, each(1.0, 60.0, 200.0)), stopband(0.6, 1.0, -40.0)])
-  verdict = fit(mask, 16, 30).verdict
-  expect verdict.passes() and verdict.filter.taps.size <= 10
-}
-
-test "a loose ceiling over all frequencies doesn't make an easy mask fail" {
-  bands: List<Band> = [passband(0.0, 0.1, -0.1, 0.1), stopband(0.2, 0.3, -60.0)]
-  known = fit(Mask(2.0, bands), 16, 60).verdict.filter
-  expect_no_longer_than(known, Mask(2.0, bands + [stopband(0.0, 1.0, 200.0)]))
+test "a known filter is matched in a word of 8 bits too, on these masks" {
+  (mask, known) = solved_mask(u64(each(0..20)), 8)
+  expect_no_longer_than(known, mask)
 }
 
 type Loosening = keep | raise_ceiling | lower_floor | drop_stopband
@@ -230,16 +236,19 @@ test "a known filter is still matched when its mask is loosened" (
   expect_no_longer_than(known, Mask(mask.rate, bands))
 }
 
-test "a ceiling over a flat passband and its slopes doesn't make a long word fail" {
-  mask = Mask(2.0, [
-    passband(0.0, 0.189, -0.01, 0.01),
-    stopband(0.41, 0.649, -36.0),
-    passband(0.691, 0.983, -0.01, 0.01),
-    stopband(0.0, 1.0, 0.01),
-  ])
-
-  expect fit(mask, each(24, 53), 120).verdict.passes()
+test "a loose ceiling on a passband doesn't make an easy mask fail" {
+  mask = Mask(2.0, [passband(0.0, 0.3, -1.0, each(1.0, 60.0, 200.0)), stopband(0.6, 1.0, -40.0)])
+  verdict = fit(mask, 16, 30).verdict
+  expect verdict.passes() and verdict.filter.taps.size <= 10
 }
+
+test "a loose ceiling over all frequencies doesn't make an easy mask fail" {
+  bands: List<Band> = [passband(0.0, 0.1, -0.1, 0.1), stopband(0.2, 0.3, -60.0)]
+  known = fit(Mask(2.0, bands), 16, 60).verdict.filter
+  expect_no_longer_than(known, Mask(2.0, bands + [stopband(0.0, 1.0, 200.0)]))
+}
+
+// ---- A lower limit gives the default's pass ----
 
 // Whatever the default limit finds is found again at its own length, and with taps to spare.
 fn expect_same_at_lower_limits(mask: Mask, bits: Bits, spare_taps: Int) {
@@ -275,11 +284,6 @@ test "the default's filter is given even where the limit's own search finds anot
   expect_same_at_lower_limits(mask, 7, 1)
 }
 
-// With the default lowered to a run's own limit, that run searches by itself.
-fn own_search(mask: Mask, bits: Bits, limit: Length) -> Design {
-  fit(mask, bits, limit, default_limit: limit)
-}
-
 // Tries the length of the default's own filter as a limit, and any others that are given.
 fn expect_default_pass_or_own_search(mask: Mask, bits: Bits, other_limits: [Length] = []) {
   usual = own_search(mask, bits, low_default).verdict
@@ -294,16 +298,29 @@ fn expect_default_pass_or_own_search(mask: Mask, bits: Bits, other_limits: [Leng
   }
 }
 
-const low_default = 32
-type TinyBits = Bits where it <= 9
-type LowLimit = Length where it <= low_default
-
 test "a limit gives the default's pass if it can, and else what its own search finds" (
   seed: u64,
   bits: TinyBits,
   limit: LowLimit,
 ) {
   mask = if seed % 2 == 0 { solved_mask(seed, 8).0 } else { random_mask(seed) }
+  expect_default_pass_or_own_search(mask, bits, [limit])
+}
+
+test "a limit gives the default's pass on a sloped mask too" (
+  seed: u64,
+  bits: TinyBits,
+  limit: LowLimit,
+) {
+  expect_default_pass_or_own_search(solved_sloped_mask(seed, 8).0, bits, [limit])
+}
+
+test "a limit gives the default's pass with unity too" (
+  seed: u64,
+  bits: TinyBits,
+  limit: LowLimit,
+) {
+  mask = if seed % 2 == 0 { solved_unity_mask(seed, 8).0 } else { random_unity_mask(seed) }
   expect_default_pass_or_own_search(mask, bits, [limit])
 }
 
@@ -322,120 +339,27 @@ test "the default's pass is given even where the design finds no fit before roun
   expect_default_pass_or_own_search(held_mask(seed), 2)
 }
 
-test "a limit gives the default's pass on a sloped mask too" (
-  seed: u64,
-  bits: TinyBits,
-  limit: LowLimit,
-) {
-  expect_default_pass_or_own_search(solved_sloped_mask(seed, 8).0, bits, [limit])
+// ---- What a failure gives ----
+
+test "too few taps and too few bits both fail, and are told apart" {
+  short = fit(lowpass(), 16, each(1, 2, 20))
+  expect not short.verdict.passes() and short.unrounded_length is none
+
+  coarse = fit(lowpass(), 2, 40, default_limit: 48)
+  expect not coarse.verdict.passes() and coarse.unrounded_length is not none
 }
 
-// Each transition gets a ceiling that runs from one band's to the next, lifted to clear the filter.
-fn solved_sloped_mask(seed: u64, bits: Bits) -> (Mask, Filter) {
-  (mask, known) = solved_mask(seed, bits)
-  var bands = mask.bands
-  for i in 1..mask.bands.size {
-    (before, after) = (mask.bands[i - 1], mask.bands[i])
-    (start, end) = (before.ceiling.end(), after.ceiling.start())
-    scale = Scale.all[Int(seed % 2)]
-    chord = shaped(before.to, after.from, none, Limit.between(start, end, scale))
-    lift = 0.4 - judge(Mask(1.0, [chord, passband(0.0, 0.0, -1.0, 1.0)]), known).bands[0].margin
-    bands.push(Band { ..chord, ceiling: Limit.between(start + lift, end + lift, scale) })
-  }
+test "a failure returns the attempt with the least ripple" {
+  (bits, max_length) = each((5, 40), (7, 38), (16, 19), (16, 20))
+  design = fit(lowpass(), bits, max_length, default_limit: each(max_length, 48))
+  first = design.unrounded_length else (max_length - 1)
+  attempts = List.filled_by(max_length - first + 1, i => {
+    corridor = Corridor(Aim.as_written(lowpass()), first + i)
+    rounding.search(corridor, remez.minimize_ripple(corridor).free, bits)
+  })
 
-  (Mask(1.0, bands), known)
-}
-
-test "a sloped mask that a known filter meets is met by one that's no longer" (
-  seed: u64,
-  bits: RoomyBits,
-) {
-  (mask, known) = solved_sloped_mask(seed, bits)
-  expect_no_longer_than(known, mask)
-}
-
-test "a skirt of slopes takes no more taps than a hundred steps for each did" {
-  mask = Mask(80e6, [
-    passband(0.0, 8.3e6, -1.0, 0.0),
-    stopband(8.3e6, 9e6, 0.0),
-    shaped(9e6, 11e6, none, line(0.0, -20.0)),
-    shaped(11e6, 20e6, none, line(-20.0, -28.0)),
-    shaped(20e6, 30e6, none, line(-28.0, -40.0)),
-    stopband(30e6, 40e6, -40.0),
-  ])
-
-  verdict = fit(mask, 24, 255).verdict
-  expect verdict.passes() and verdict.filter.taps.size <= 35
-  expect fit(mask, 24, verdict.filter.taps.size).verdict == verdict
-}
-
-test "a pink slope over two decades takes at most 145 taps" {
-  pink = shaped(200.0, 20000.0, log_line(-0.25, -20.25), log_line(0.25, -19.75))
-  verdict = fit(Mask(48000.0, [pink]), 24, 255).verdict
-  expect verdict.passes() and verdict.filter.taps.size <= 145
-}
-
-test "unity costs few taps when 0 dB is at or near a limit, even one that starts just above 0 Hz" {
-  (from, floor, ceiling) = each(
-    (0.0, -0.2, 1e-20),
-    (0.0, -1e-9, 0.2),
-    (0.01, -0.2, 0.0),
-    (0.01, 0.0, 0.2),
-    (50.0, 0.0, 0.2),
-  )
-
-  bands: List<Band> = [passband(from, 8000.0, floor, ceiling), stopband(12000.0, 24000.0, -60.0)]
-  verdict = fit(Mask(48000.0, bands).with_unity(), each(12, 16, 53), 255).verdict
-  expect verdict.passes() and verdict.filter.taps.size <= 36
-}
-
-test "with unity, every filter adds up to one, and passes if its length fits with bits to spare" (
-  seed: u64,
-  bits: TinyBits,
-  limit: LowLimit,
-) {
-  design = own_search(random_unity_mask(seed), each(bits, 53), limit)
-  filter = design.verdict.filter
-  expect filter.taps.sum() == 1 << filter.shift
-  if filter.bits == 53 and design.unrounded_length is some(length) {
-    expect design.verdict.passes() and filter.taps.size == length
-  }
-}
-
-// The bound of Dolph and Chebyshev is for a gain of exactly 1 at 0 Hz, so the room there is no
-// help.
-test "with unity, the filter is as short as theory allows" (length: KnownLength, depth: Depth) {
-  expect_shortest(chebyshev_mask(length, depth, floor: -20.0).with_unity(), length)
-}
-
-// A lowpass mask that may start above 0 Hz, and a filter that meets it and adds up to one.
-fn solved_unity_mask(seed: u64, bits: Bits) -> (Mask, Filter) {
-  var rng = random.new(seed)
-  (cutoff, length) = (0.13 + 0.24 * rng.float(), 17 + rng.below(24))
-  outer = windowed_filter([cutoff], false, length, bits).taps[length / 2 + 1..]
-  expect filter.middle_for_unity(outer, length, bits, bits - 1) is not none
-  known = Filter.unity(outer, length, bits, bits - 1)
-
-  slope = (0.6 + rng.float()) / F64(length)
-  pass = band_around(known, 0.02 * F64(rng.below(2)), cutoff - slope, true)
-  (Mask(1.0, [pass, band_around(known, cutoff + slope, 0.5, false)]).with_unity(), known)
-}
-
-test "a mask that a known unity filter meets is met by one that's no longer" (
-  seed: u64,
-  bits: RoomyBits,
-) {
-  (mask, known) = solved_unity_mask(seed, bits)
-  expect_no_longer_than(known, mask)
-}
-
-test "a limit gives the default's pass with unity too" (
-  seed: u64,
-  bits: TinyBits,
-  limit: LowLimit,
-) {
-  mask = if seed % 2 == 0 { solved_unity_mask(seed, 8).0 } else { random_unity_mask(seed) }
-  expect_default_pass_or_own_search(mask, bits, [limit])
+  best = attempts.min_by(attempt => attempt.ripple) else panic("there are attempts")
+  expect not design.verdict.passes() and design.verdict.filter == best.filter.without_end_zeros()
 }
 
 test "where the word is too small for a stopband, that's the band that fails" {
