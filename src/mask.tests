@@ -76,7 +76,7 @@ test "flat limits need only a hair of room, even beside a slope" {
     is none
 }
 
-// A slope from the ticket's words, apart from the code's own.
+// A slope as README.md defines it. It's apart from the code's own, so that a slip there is caught.
 fn plain_gain(limit: Limit, from: F64, to: F64, frequency: F64) -> F64 {
   share = if limit.is_log() {
     (frequency / from).ln() / (to / from).ln()

@@ -3,7 +3,8 @@ import random
 import ./aim { Aim }
 import ./mask { Mask }
 import ./samples {
-  lowpass, passband, random_mask, random_sloped_mask, random_unity_mask, staircase, stopband,
+  ShortLength, lowpass, passband, random_mask, random_sloped_mask, random_unity_mask, staircase,
+  stopband,
 }
 
 // By the alternation theorem, no filter of the same length has less ripple than this one reaches on
@@ -54,8 +55,6 @@ test "bands that touch gain room as the filter grows" {
   expect minimize_ripple(Corridor(Aim.as_written(staircase()), 75)).ripple < 0.1
 }
 
-type ShortLength = Int where 1 <= it <= 40
-
 test "any mask gets the least ripple" (seed: u64, length: ShortLength) {
   corridor = Corridor(Aim.as_written(random_mask(seed)), length)
   expect is_optimal(corridor, minimize_ripple(corridor))
@@ -79,10 +78,10 @@ test "a stopband that starts a hair above 0 Hz sets the least ripple by itself" 
   expect is_optimal(corridor, minimize_ripple(corridor))
 }
 
-type Depth = Int where 100 <= it <= 200
+type GreatDepth = Int where 100 <= it <= 200
 type MiddleLength = Int where 40 <= it <= 70
 
-fn deep_lowpass(seed: u64, depth: Depth) -> Mask {
+fn deep_lowpass(seed: u64, depth: GreatDepth) -> Mask {
   var rng = random.new(seed)
   (pass_edge, stop_edge) = (0.3 * rng.float(), 0.6 + 0.3 * rng.float())
   Mask(2.0, [passband(0.0, pass_edge, -0.1, 0.1), stopband(stop_edge, 1.0, -F64(depth))])
@@ -91,7 +90,7 @@ fn deep_lowpass(seed: u64, depth: Depth) -> Mask {
 // This far down, double precision can only tell the ripple to a thousandth of the room each way.
 test "a stopband of any depth gets the least ripple" (
   seed: u64,
-  depth: Depth,
+  depth: GreatDepth,
   length: MiddleLength,
 ) {
   corridor = Corridor(Aim.as_written(deep_lowpass(seed, depth)), length)

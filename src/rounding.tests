@@ -31,11 +31,11 @@ test "the search finds a fit that changing one or two taps at a time doesn't" {
   expect search(corridor, remez.minimize_ripple(corridor).free, 11).ripple < 1.0
 }
 
-type ShortLength = Int where 1 <= it <= 24
+type TinyLength = Int where 1 <= it <= 24
 
 test "the search reports its filter's ripple, and is never worse than plain rounding" (
   seed: u64,
-  length: ShortLength,
+  length: TinyLength,
   bits: Bits,
 ) {
   corridor = Corridor(Aim.as_written(random_mask(seed)), length)
@@ -50,7 +50,7 @@ expect round_keeping_sum([0.4, 0.4, 0.4, 0.4, 0.4]) == [0, 1, 0, 1, 0]
 
 test "with unity, the taps add up to one, and the search reports their ripple" (
   seed: u64,
-  length: ShortLength,
+  length: TinyLength,
   bits: Bits,
 ) {
   corridor = Corridor(Aim.as_written(random_unity_mask(seed)), length)

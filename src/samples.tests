@@ -1,8 +1,10 @@
-// Bands and masks that the tests of several modules share.
+// Lengths, bands and masks that the tests of several modules share.
 import random
 import ./band { Band, Hertz, Rate }
 import ./limit { Decibels, Limit, Scale }
 import ./mask { Mask, Refusal }
+
+pub type ShortLength = Int where 1 <= it <= 40
 
 pub fn passband(from: Hertz, to: Hertz, floor: Decibels, ceiling: Decibels) -> Band {
   Band { name: "pass", from, to, floor: :flat(floor), ceiling: :flat(ceiling) }

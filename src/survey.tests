@@ -1,6 +1,7 @@
 import ./mask { Mask }
 import ./samples {
-  lowpass, passband, random_mask, random_sloped_mask, random_unity_mask, staircase, stopband,
+  ShortLength, lowpass, passband, random_mask, random_sloped_mask, random_unity_mask, staircase,
+  stopband,
 }
 
 test "bisection finds the length that trying each in turn does" {
@@ -37,8 +38,6 @@ test "a limit that's far too low for a deep stopband is ruled out" {
   var survey = Survey(Aim.as_written(Mask(2.0, [passes, stopband(edge + 0.03, 1.0, -200.0)])))
   expect survey.rules_out(each(5, 20))
 }
-
-type ShortLength = Int where 1 <= it <= 40
 
 test "a limit is never ruled out if something fits, held or not" (seed: u64, limit: ShortLength) {
   mask = each(random_mask(seed), random_sloped_mask(seed), random_unity_mask(seed))
