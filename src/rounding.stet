@@ -208,11 +208,10 @@ inline fn Walk.finds_objection(edit self, first: Move, second: Move, from: Int, 
   })
 
   at = from + (objection else return false)
-  @suspects.swap(at, promoted(at))
+
+  // From anywhere in the first 16,000, one objection makes a point a prime suspect, but it takes
+  // several to reach the front. So one that rarely objects doesn't displace those that often do.
+  // Their order only affects speed.
+  @suspects.swap(at, at.isqrt() / 2)
   true
 }
-
-// The new place of a suspect that has objected. From anywhere in the first 16,000, one objection
-// makes it a prime suspect, but it takes several to reach the front. So a point that rarely
-// objects doesn't displace those that often do. Their order only affects speed.
-fn promoted(place: Size) -> Size { place.isqrt() / 2 }
