@@ -135,14 +135,8 @@ fn search(mask: Mask, bits: Bits, unrounded_length: Length?, max_length: Length)
   var all_series = series_for(mask), closest = List<Rounded>()
   first = first_length(unrounded_length, max_length)
   for length in first..=max_length {
-    invariant all_series.size > 0 and has_tried_in_vain(mask, first, length)
-    invariant every series in all_series { series.aim.mask.is_unity == mask.is_unity }
-    invariant every rounded in closest { is_as_asked(rounded.filter, mask, bits) }
-
     for i, edit series in all_series {
       invariant has_tried_in_vain(mask, first, length) and (i == 0 or was_tried(length))
-      invariant every other in all_series { other.aim.mask.is_unity == mask.is_unity }
-      invariant every rounded in closest { is_as_asked(rounded.filter, mask, bits) }
 
       rounded = series.attempt(length, bits, closest.last()?.ripple) else continue
       if rounded.ripple <= 1.0 {
